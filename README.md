@@ -1,0 +1,3 @@
+# Thinking time
+
+A TCP server that keeps two curling teams' thinking time.

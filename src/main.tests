@@ -1,0 +1,58 @@
+// These tests run the real main on a simulated network and clock, so a wait takes no time.
+import server/scenarios { checkpoint, send_sigterm, write_bytes }
+
+with scenarios
+
+const new_game = "new ends=2 time=10:00"
+
+fn with_server(scenario: fn()) {
+  scenarios.run(main, settings: ["--listen", "127.0.0.1:8090"], scenario)
+}
+
+// Sends a line on the named connection, which stays open, and returns the reply.
+fn send(connection: Str, line: Str) -> Text {
+  write_bytes(connection, "{line}\n", 1s).bytes().utf8_lossy().trim_end()
+}
+
+fn operator(line: Str) -> Text { send("operator", line) }
+
+fn status() -> Text { send("scoreboard", "status") }
+
+test "a scoreboard sees the game that the operator set up, until it's cleared" {
+  with_server(() => {
+    expect status() == "error no_game"
+    reply = operator(new_game)
+    expect reply == "ok end=1 red=10:00.000 yellow=10:00.000"
+    expect status() == reply
+
+    expect operator(new_game) == "error game_exists"
+    expect operator("clear") == "ok"
+    expect status() == "error no_game"
+  })
+}
+
+test "a line that isn't a command closes the connection, and the lines after it aren't run" {
+  with_server(() => {
+    reply = write_bytes("stranger", "hello\nstatus\n", 1s)
+    expect reply.bytes() == "error unknown_command\n"
+    expect reply.is_closed()
+  })
+}
+
+test "a line that's too long closes the connection" {
+  with_server(() => {
+    reply = write_bytes("stranger", "status{" ".repeat(1_019)}\n", 1s)
+    expect reply.bytes() == "error line_too_long\n"
+    expect reply.is_closed()
+  })
+}
+
+test "a shutdown doesn't wait for an idle client" {
+  with_server(() => {
+    _ = status()
+    since = checkpoint()
+    send_sigterm()
+    expect since.exit_codes() == [0]
+    expect checkpoint().at - since.at < 1000
+  })
+}

@@ -1,0 +1,62 @@
+// Turns lines into requests, and a game into the lines that describe it. README.md lists them all.
+import ./game { End, Game, Length, Rules }
+import ./millis
+import ./refusal { Refusal }
+
+pub type Request = status | command(Command)
+
+// A request that changes something.
+pub type Command = new(Rules) | clear
+
+pub fn parse(line: [u8]) -> Request {
+  words = (line.utf8() else fail Refusal.unknown_command).words().list()
+  name = words.first() else fail Refusal.unknown_command
+  arguments = words[1..]
+  request: Request? = match name {
+    "status" => alone(:status, arguments)
+    "new" => parse_new(arguments)
+    "clear" => alone(:command(:clear), arguments)
+    else => fail Refusal.unknown_command
+  }
+
+  request else fail Refusal.bad_arguments
+}
+
+// For a request that takes no arguments.
+fn alone(request: Request, arguments: [Str]) -> Request? {
+  if arguments.is_empty() { request } else { none }
+}
+
+fn parse_new(arguments: [Str]) -> Request? {
+  // With one argument for each setting, none can be unknown or repeated unless another is missing.
+  if arguments.size != 2 { return none }
+  :command(:new(Rules {
+    ends: try End.of(try number_setting(arguments, "ends=")),
+    time: try length_setting(arguments, "time="),
+  }))
+}
+
+fn setting(arguments: [Str], prefix: Str) -> Text? {
+  for argument in arguments {
+    if argument.strip_prefix(prefix) is some(value) { return value }
+  }
+
+  none
+}
+
+fn number_setting(arguments: [Str], prefix: Str) -> Int? {
+  (try setting(arguments, prefix)).parse_digits(10)
+}
+
+fn length_setting(arguments: [Str], prefix: Str) -> Length? {
+  Length.of(try millis.parse(try setting(arguments, prefix)))
+}
+
+pub fn status_line(game: Game) -> Text {
+  fields: List<Text> = [
+    "end={game.end}",
+    "red={millis.format(game.rules.time)}",
+    "yellow={millis.format(game.rules.time)}",
+  ]
+  "ok {fields.join(" ")}"
+}

@@ -1,0 +1,21 @@
+const settings = "ends=8 time=30:00"
+
+test "a game's settings can come in any order" {
+  rules = Rules { ends: 8, time: 1_800_000 }
+  expect parse("new {settings}") == :command(:new(rules))
+  expect parse("new {settings.words().list().reversed().join("  ")}") == :command(:new(rules))
+}
+
+test "a setting that's missing, repeated, unknown or out of range is refused" {
+  wrong = each("", "ends=8 ends=8", "time=1:00", "rounds=8", "ends=0", "ends=101", "ends=-1")
+  expect parse("new {settings.replace("ends=8", wrong)}") fails :bad_arguments
+}
+
+expect parse("new {settings.replace("30:00", "0:00")}") fails :bad_arguments
+expect parse("clear all") fails :bad_arguments
+expect parse("") fails :unknown_command
+expect parse([0xff]) fails :unknown_command
+
+test "no line makes the parser panic" (line: List<u8>) {
+  _ = parse(line) catch _ { return }
+}
