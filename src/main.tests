@@ -1,5 +1,6 @@
 // These tests run the real main on a simulated network and clock, so a wait takes no time.
-import server/scenarios { checkpoint, send_sigterm, write_bytes }
+import server/scenarios { checkpoint, move_clock, send_sigterm, wait, write_bytes }
+import ./millis
 
 with scenarios
 
@@ -18,16 +19,42 @@ fn operator(line: Str) -> Text { send("operator", line) }
 
 fn status() -> Text { send("scoreboard", "status") }
 
+// Picks some fields out of a reply, in the order asked for.
+fn pick(reply: Str, names: Str) -> Text {
+  values = names.words().map(name => {
+    field = reply.words().first_where(word => word.starts_with("{name}="))
+      else panic("no {name} in {reply}")
+    "{field.trim_prefix("{name}=")}"
+  })
+
+  values.join(" ")
+}
+
 test "a scoreboard sees the game that the operator set up, until it's cleared" {
   with_server(() => {
     expect status() == "error no_game"
     reply = operator(new_game)
-    expect reply == "ok end=1 red=10:00.000 yellow=10:00.000"
+    expect reply == "ok end=1 phase=waiting running=none stretch=0 red=10:00.000 yellow=10:00.000"
     expect status() == reply
 
     expect operator(new_game) == "error game_exists"
     expect operator("clear") == "ok"
     expect status() == "error no_game"
+  })
+}
+
+test "a clock follows elapsed time, and not the machine's date" {
+  with_server(() => {
+    _ = operator(new_game)
+    started = Clock.monotonic()
+    expect pick(operator("think red"), "phase running stretch") == "thinking red 1"
+    move_clock(each(1h, -1h))
+    wait(20s)
+    elapsed = (Clock.monotonic() - started).ms()
+    expect pick(operator("throw"), "phase running") == "stone none"
+
+    wait(20s)
+    expect pick(status(), "red yellow") == "{millis.format(600_000 - elapsed)} 10:00.000"
   })
 }
 

@@ -1,12 +1,12 @@
 // Turns lines into requests, and a game into the lines that describe it. README.md lists them all.
-import ./game { End, Game, Length, Rules }
+import ./game { End, Game, Length, Rules, Team }
 import ./millis
 import ./refusal { Refusal }
 
 pub type Request = status | command(Command)
 
 // A request that changes something.
-pub type Command = new(Rules) | clear
+pub type Command = new(Rules) | clear | think(Team) | throw
 
 pub fn parse(line: [u8]) -> Request {
   words = (line.utf8() else fail Refusal.unknown_command).words().list()
@@ -16,6 +16,8 @@ pub fn parse(line: [u8]) -> Request {
     "status" => alone(:status, arguments)
     "new" => parse_new(arguments)
     "clear" => alone(:command(:clear), arguments)
+    "think" => only_team(arguments).map(team => :command(:think(team)))
+    "throw" => alone(:command(:throw), arguments)
     else => fail Refusal.unknown_command
   }
 
@@ -25,6 +27,11 @@ pub fn parse(line: [u8]) -> Request {
 // For a request that takes no arguments.
 fn alone(request: Request, arguments: [Str]) -> Request? {
   if arguments.is_empty() { request } else { none }
+}
+
+fn only_team(arguments: [Str]) -> Team? {
+  [name] = arguments else return none
+  Team.from_name(name)
 }
 
 fn parse_new(arguments: [Str]) -> Request? {
@@ -55,8 +62,11 @@ fn length_setting(arguments: [Str], prefix: Str) -> Length? {
 pub fn status_line(game: Game) -> Text {
   fields: List<Text> = [
     "end={game.end}",
-    "red={millis.format(game.rules.time)}",
-    "yellow={millis.format(game.rules.time)}",
+    "phase={game.phase.name}",
+    "running={game.running().map(team => team.name) else "none"}",
+    "stretch={game.stretches.size}",
+    "red={millis.format(game.time_left(:red))}",
+    "yellow={millis.format(game.time_left(:yellow))}",
   ]
   "ok {fields.join(" ")}"
 }

@@ -12,6 +12,9 @@ test "a setting that's missing, repeated, unknown or out of range is refused" {
 }
 
 expect parse("new {settings.replace("30:00", "0:00")}") fails :bad_arguments
+expect parse("think yellow") == :command(:think(:yellow))
+expect parse("think blue") fails :bad_arguments
+expect parse("think red yellow") fails :bad_arguments
 expect parse("clear all") fails :bad_arguments
 expect parse("") fails :unknown_command
 expect parse([0xff]) fails :unknown_command

@@ -1,2 +1,9 @@
 // Why a command was refused. The client gets "error" and the case's name.
-pub type Refusal = unknown_command | bad_arguments | no_game | game_exists
+pub type Refusal =
+  | unknown_command   // The line's first word isn't a command.
+  | bad_arguments     // An argument is missing, extra, malformed or out of range.
+  | no_game           // No game has been set up.
+  | game_exists       // The last game hasn't been cleared.
+  | already_thinking  // That team's clock is running already.
+  | no_clock_running  // Neither team is thinking.
+  | game_full         // The game has reached a quota.

@@ -2,6 +2,7 @@
 // that's refused leaves the state as it was.
 import shared_state { SharedState, Visitor }
 import ./game { Game, Rules }
+import ./millis { Millis }
 import ./refusal { Refusal }
 
 pub shared port Shared = SharedState<State>
@@ -13,11 +14,28 @@ fn State.visit_tables(edit self, edit _visitor: Visitor) {}
 
 pub fn new() -> SharedState<State> { shared_state.new(State {}, State.visit_tables) }
 
+// The monotonic clock isn't moved when someone sets the machine's date. It's read inside each
+// change, so commands get their times in the order that they take effect.
+fn State.now(self) -> Millis { Clock.monotonic_micros() / 1_000 }
+
 pub fn State.start_game(edit self, rules: Rules) {
   if @game is not none { fail Refusal.game_exists }
-  @game = Game(rules)
+  @game = Game(rules, @now())
 }
 
 pub fn State.clear_game(edit self) { @game = none }
 
-pub fn State.current_game(self) -> Game { @game else fail Refusal.no_game }
+// Returns a copy of the game as it stands at this instant.
+pub fn State.current_game(self) -> Game {
+  var game = @game else fail Refusal.no_game
+  game.advance_to(@now())
+  game
+}
+
+// Charges the time that has passed, so that an edit takes effect at this instant.
+pub fn State.game_to_edit(edit self) -> edit Game fails Refusal {
+  now = @now()
+  edit game = @game else fail Refusal.no_game
+  game.advance_to(now)
+  game
+}

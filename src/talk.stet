@@ -43,6 +43,8 @@ fn run(edit state: State, command: Command) -> Text {
       state.clear_game()
       return "ok"
     }
+    :think(team) => state.game_to_edit().think(team)
+    :throw => state.game_to_edit().throw()
   }
 
   protocol.status_line(state.current_game())
