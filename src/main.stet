@@ -1,9 +1,10 @@
-// thinking-time --listen HOST:PORT
+// OPERATORS=NAME:TOKEN thinking-time --listen HOST:PORT
 //
 // Keeps two curling teams' thinking time. README.md describes the protocol.
 import cli
 import net
 import tasks
+import server/config
 import server/listener
 import ./state { Shared }
 import ./talk
@@ -12,16 +13,17 @@ data Options is cli.Cli {
   listen: net.Address,  // where the operator and the scoreboards connect
 }
 
-// The exit code is 2 for a bad option, and 1 for any other failure.
+// The exit code is 2 for a bad option or setting, and 1 for any other failure.
 fn main() {
   Options { listen: address } = cli.read<Options>("thinking-time")
+  operators = config.tokens_from_env("OPERATORS")
   with Shared = state.new() {
     has_listened = listener.serve(
       address.host,
       address.port,
       talk.options,
       port => Console.line("listening on {address.line_with_port(port)}"),
-      connection => talk.handle_connection(edit connection),
+      connection => talk.handle_connection(edit connection, operators),
       talk.send_goodbye,
     )
     if not has_listened { tasks.quit(1) }

@@ -1,18 +1,27 @@
 // These tests run the real main on a simulated network and clock, so a wait takes no time.
-import server/scenarios { checkpoint, move_clock, send_sigterm, wait, write_bytes }
+import server/scenarios {
+  checkpoint, move_clock, send_sigterm, wait, write_bytes, write_bytes_until,
+}
 import ./millis
 
 with scenarios
 
+const token = "a-token-for-the-tests"
 const new_game = "new ends=2 time=10:00"
 
 fn with_server(scenario: fn()) {
-  scenarios.run(main, settings: ["--listen", "127.0.0.1:8090"], scenario)
+  scenarios.run(main, settings: ["OPERATORS=ann:{token}", "--listen", "127.0.0.1:8090"], () => {
+    log_in("operator")
+    scenario()
+  })
 }
+
+fn log_in(connection: Str) { expect send(connection, "login {token}") == "ok" }
 
 // Sends a line on the named connection, which stays open, and returns the reply.
 fn send(connection: Str, line: Str) -> Text {
-  write_bytes(connection, "{line}\n", 1s).bytes().utf8_lossy().trim_end()
+  reply = write_bytes_until(connection, "{line}\n", 1s, so_far => so_far.bytes().ends_with("\n"))
+  reply.bytes().utf8_lossy().trim_end()
 }
 
 fn operator(line: Str) -> Text { send("operator", line) }
@@ -46,19 +55,49 @@ test "a scoreboard sees the game that the operator set up, until it's cleared" {
 test "a clock follows elapsed time, and not the machine's date" {
   with_server(() => {
     _ = operator(new_game)
-    started = Clock.monotonic()
+    think_sent = Clock.monotonic()
     expect pick(operator("think red"), "phase running stretch") == "thinking red 1"
+    think_answered = Clock.monotonic()
     move_clock(each(1h, -1h))
     wait(20s)
-    elapsed = (Clock.monotonic() - started).ms()
+    throw_sent = Clock.monotonic()
     expect pick(operator("throw"), "phase running") == "stone none"
+    throw_answered = Clock.monotonic()
 
+    // A command takes effect after it's sent and before it's answered.
     wait(20s)
-    expect pick(status(), "red yellow") == "{millis.format(600_000 - elapsed)} 10:00.000"
+    used = 600_000 - (millis.parse(pick(status(), "red")) else panic("red has no time"))
+    expect (throw_sent - think_answered).ms() <= used <= (throw_answered - think_sent).ms()
+    expect pick(status(), "yellow") == "10:00.000"
   })
 }
 
-test "a line that isn't a command closes the connection, and the lines after it aren't run" {
+test "a scoreboard can't change anything" {
+  with_server(() => {
+    before = operator(new_game)
+    expect send("scoreboard", each(new_game, "clear", "think red", "throw")) == "error not_operator"
+    expect status() == before
+  })
+}
+
+test "a wrong token closes the connection, and the lines after it aren't run" {
+  with_server(() => {
+    reply = write_bytes("stranger", "login {token}x\n{new_game}\n", 1s)
+    expect reply.bytes() == "error bad_token\n"
+    expect reply.is_closed()
+    expect status() == "error no_game"
+  })
+}
+
+test "an operator stays logged in through a typing mistake and a long break" {
+  with_server(() => {
+    expect operator("thnik red") == "error unknown_command"
+    wait(15m, jumps: 10)
+    expect operator(new_game).starts_with("ok")
+  })
+}
+
+test "a stranger's line that isn't a command closes the connection, and no more are run" {
   with_server(() => {
     reply = write_bytes("stranger", "hello\nstatus\n", 1s)
     expect reply.bytes() == "error unknown_command\n"

@@ -3,9 +3,9 @@ import ./game { End, Game, Length, Rules, Team }
 import ./millis
 import ./refusal { Refusal }
 
-pub type Request = status | command(Command)
+pub type Request = status | login(token: Text) | command(Command)
 
-// A request that changes something.
+// A request that changes something, which only an operator may send.
 pub type Command = new(Rules) | clear | think(Team) | throw
 
 pub fn parse(line: [u8]) -> Request {
@@ -14,6 +14,7 @@ pub fn parse(line: [u8]) -> Request {
   arguments = words[1..]
   request: Request? = match name {
     "status" => alone(:status, arguments)
+    "login" => if arguments is [token] { :login(token) } else { none }
     "new" => parse_new(arguments)
     "clear" => alone(:command(:clear), arguments)
     "think" => only_team(arguments).map(team => :command(:think(team)))

@@ -2,6 +2,9 @@
 pub type Refusal =
   | unknown_command   // The line's first word isn't a command.
   | bad_arguments     // An argument is missing, extra, malformed or out of range.
+  | bad_token         // The token isn't an operator's.
+  | try_later         // Too many wrong tokens have come from this address.
+  | not_operator      // The connection hasn't logged in.
   | no_game           // No game has been set up.
   | game_exists       // The last game hasn't been cleared.
   | already_thinking  // That team's clock is running already.

@@ -2,25 +2,35 @@
 import net
 import shared_state
 import tasks
+import server/auth_throttle
+import server/config
 import server/listener
 import ./protocol { Command }
+import ./refusal { Refusal }
 import ./state { Shared, State }
 
 const max_line_size = 1_024
 
 pub const options: listener.Options = listener.Options {
   files_per_connection: 0,
+  evict_when_full: :any_idle,  // Idle clients mustn't keep the operator from connecting.
+  request_read_timeout: 30s,
   shutdown_timeout: 4s,
   limits: tasks.Limits { cpu: :per_slice(10s), memory: 8 << 20 },
 }
 
-pub fn handle_connection(edit connection: listener.Connection) {
+type Role = scoreboard | operator
+
+pub fn handle_connection(edit connection: listener.Connection, operators: config.Tokens) {
+  // The state is never changed for a connection that hasn't shown an operator's token.
+  claim before shared_state.change { auth_throttle.verify_token_text returned :valid(_) }
+
+  var role = Role.scoreboard
   loop {
     connection.mark_idle()  // A shutdown doesn't wait for a connection that is between requests.
     line = connection.read_line(max_line_size)
-    reply = respond(line) catch refusal {
-      // The client may be speaking another protocol, so its later lines mustn't run as commands.
-      if refusal is :unknown_command { return connection.send("error {refusal.name}\n") }
+    reply = respond(edit connection, edit role, line, operators) catch refusal {
+      if ends_connection(refusal, role) { return connection.send("error {refusal.name}\n") }
       "error {refusal.name}"
     }
 
@@ -28,11 +38,44 @@ pub fn handle_connection(edit connection: listener.Connection) {
   }
 }
 
-fn respond(line: [u8]) -> Text {
+// A stranger who sends nonsense may be speaking another protocol. An operator has just mistyped,
+// and has no time to log in again.
+table ends_connection(refusal: Refusal, role: Role) -> Bool {
+  :bad_token or :try_later | _           => true
+  :unknown_command         | :scoreboard => true
+  _                        | _           => false
+}
+
+fn respond(
+  edit connection: listener.Connection,
+  edit role: Role,
+  line: [u8],
+  operators: config.Tokens,
+) -> Text {
   match protocol.parse(line) {
     :status => shared_state.read(Shared, state => protocol.status_line(state.current_game()))
-    :command(command) => shared_state.change(Shared, (state, _) => run(edit state, command))
+    :login(token) => {
+      log_in(edit connection, token, operators)
+      role = :operator
+      "ok"
+    }
+    :command(command) => {
+      if role is not :operator { fail Refusal.not_operator }
+      shared_state.change(Shared, (state, _) => run(edit state, command))
+    }
   }
+}
+
+fn log_in(edit connection: listener.Connection, token: Str, operators: config.Tokens) {
+  match auth_throttle.verify_token_text(connection.socket, token, operators) {
+    :valid(name) => Log.line("operator {name} logged in")
+    :invalid => fail Refusal.bad_token
+    :try_later => fail Refusal.try_later
+  }
+
+  // An operator is silent for minutes during a break, and has to be heard at once when it ends.
+  connection.idle_timeout = forever
+  connection.evict_when_full = :never
 }
 
 // Returns the reply, which is made in the same change so that it shows just this command's effect.

@@ -2,17 +2,19 @@
 """Runs the built server over real sockets. The test runner sets PROGRAM and PORT."""
 import contextlib
 import os
+import secrets
 import socket
 import subprocess
 
 PORT = int(os.environ["PORT"])
+TOKEN = secrets.token_hex(16)
 NEW_GAME = "new ends=8 time=30:00"
 
 
 @contextlib.contextmanager
 def server(*flags):
     command = [os.environ["PROGRAM"], "--listen", f"127.0.0.1:{PORT}", *flags]
-    process = subprocess.Popen(command, stdout=subprocess.PIPE)
+    process = subprocess.Popen(command, stdout=subprocess.PIPE, env={"OPERATORS": f"ann:{TOKEN}"})
     try:
         assert process.stdout.readline().startswith(b"listening on")
         yield
@@ -40,9 +42,15 @@ class Client:
         return dict(field.split("=") for field in fields)
 
 
+def log_in():
+    client = Client()
+    client.ok(f"login {TOKEN}")
+    return client
+
+
 def many_scoreboards():
     with server():
-        game = Client().ok(NEW_GAME)
+        game = log_in().ok(NEW_GAME)
         for scoreboard in [Client() for _ in range(200)]:
             assert scoreboard.ok("status") == game
 
