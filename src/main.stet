@@ -1,4 +1,4 @@
-// OPERATORS=NAME:TOKEN thinking-time --listen HOST:PORT
+// OPERATORS=NAME:TOKEN thinking-time --listen HOST:PORT [--manual-clock]
 //
 // Keeps two curling teams' thinking time. README.md describes the protocol.
 import cli
@@ -11,13 +11,14 @@ import ./talk
 
 data Options is cli.Cli {
   listen: net.Address,  // where the operator and the scoreboards connect
+  manual_clock: Bool,   // for tests: time stands still until the operator sends `advance`
 }
 
 // The exit code is 2 for a bad option or setting, and 1 for any other failure.
 fn main() {
-  Options { listen: address } = cli.read<Options>("thinking-time")
+  Options { listen: address, manual_clock } = cli.read<Options>("thinking-time")
   operators = config.tokens_from_env("OPERATORS")
-  with Shared = state.new() {
+  with Shared = state.new(has_manual_clock: manual_clock) {
     has_listened = listener.serve(
       address.host,
       address.port,

@@ -1,4 +1,5 @@
 // These tests run the real main on a simulated network and clock, so a wait takes no time.
+import tasks
 import server/scenarios {
   checkpoint, move_clock, send_sigterm, wait, write_bytes, write_bytes_until,
 }
@@ -9,12 +10,17 @@ with scenarios
 const token = "a-token-for-the-tests"
 const new_game = "new ends=2 time=10:00"
 
-fn with_server(scenario: fn()) {
-  scenarios.run(main, settings: ["OPERATORS=ann:{token}", "--listen", "127.0.0.1:8090"], () => {
+fn with_flags(flags: List<Text>, scenario: fn()) {
+  settings: List<Text> = ["OPERATORS=ann:{token}", "--listen", "127.0.0.1:8090"]
+  scenarios.run(main, settings: (settings + flags).map(setting => setting[..]), () => {
     log_in("operator")
     scenario()
   })
 }
+
+fn with_server(scenario: fn()) { with_flags([], scenario) }
+
+fn with_manual_clock(scenario: fn()) { with_flags(["--manual-clock"], scenario) }
 
 fn log_in(connection: Str) { expect send(connection, "login {token}") == "ok" }
 
@@ -25,6 +31,17 @@ fn send(connection: Str, line: Str) -> Text {
 }
 
 fn operator(line: Str) -> Text { send("operator", line) }
+
+// Sends lines that all have to succeed, and returns the last reply.
+fn play(lines: [Str]) -> Text {
+  var reply = ""
+  for line in lines {
+    reply = operator(line)
+    expect reply.starts_with("ok")
+  }
+
+  reply
+}
 
 fn status() -> Text { send("scoreboard", "status") }
 
@@ -72,10 +89,43 @@ test "a clock follows elapsed time, and not the machine's date" {
   })
 }
 
+test "a manual clock moves only when it's advanced" {
+  with_manual_clock(() => {
+    _ = play([new_game, "think red"])
+    wait(20s)
+    expect pick(status(), "red") == "10:00.000"
+    expect pick(operator("advance 1:02.5"), "red yellow") == "8:57.500 10:00.000"
+    expect operator("advance 16666666666:40") == "error bad_arguments"
+  })
+}
+
+test "the real clock can't be advanced" {
+  with_server(() => {
+    _ = operator(new_game)
+    expect operator("advance 0:01") == "error real_clock"
+  })
+}
+
+// With `only: []` there are no faults, and `simulate` just tries different orders.
+test "when operators start both clocks at once, only one runs" {
+  with_manual_clock(() => {
+    _ = operator(new_game)
+    lines = ["think red", "think yellow", "think red"]
+    for i in 0..lines.size { log_in("operator-{i}") }
+    _ = simulate(only: [], () => tasks.map_index(lines.size, i => send("operator-{i}", lines[i])))
+
+    expect pick(operator("advance 0:10"), "running red yellow") is "red 9:50.000 10:00.000"
+      | "yellow 10:00.000 9:50.000"
+  })
+}
+
 test "a scoreboard can't change anything" {
   with_server(() => {
     before = operator(new_game)
-    expect send("scoreboard", each(new_game, "clear", "think red", "throw")) == "error not_operator"
+    for line in [new_game, "clear", "advance 0:01", "think red", "throw"] {
+      expect send("scoreboard", line) == "error not_operator"
+    }
+
     expect status() == before
   })
 }

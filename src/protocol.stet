@@ -1,12 +1,12 @@
 // Turns lines into requests, and a game into the lines that describe it. README.md lists them all.
 import ./game { End, Game, Length, Rules, Team }
-import ./millis
+import ./millis { Millis }
 import ./refusal { Refusal }
 
 pub type Request = status | login(token: Text) | command(Command)
 
 // A request that changes something, which only an operator may send.
-pub type Command = new(Rules) | clear | think(Team) | throw
+pub type Command = new(Rules) | clear | advance(Millis) | think(Team) | throw
 
 pub fn parse(line: [u8]) -> Request {
   words = (line.utf8() else fail Refusal.unknown_command).words().list()
@@ -17,6 +17,7 @@ pub fn parse(line: [u8]) -> Request {
     "login" => if arguments is [token] { :login(token) } else { none }
     "new" => parse_new(arguments)
     "clear" => alone(:command(:clear), arguments)
+    "advance" => parse_advance(arguments)
     "think" => only_team(arguments).map(team => :command(:think(team)))
     "throw" => alone(:command(:throw), arguments)
     else => fail Refusal.unknown_command
@@ -33,6 +34,11 @@ fn alone(request: Request, arguments: [Str]) -> Request? {
 fn only_team(arguments: [Str]) -> Team? {
   [name] = arguments else return none
   Team.from_name(name)
+}
+
+fn parse_advance(arguments: [Str]) -> Request? {
+  [time] = arguments else return none
+  :command(:advance(try millis.parse(time)))
 }
 
 fn parse_new(arguments: [Str]) -> Request? {

@@ -5,6 +5,7 @@ pub type Refusal =
   | bad_token         // The token isn't an operator's.
   | try_later         // Too many wrong tokens have come from this address.
   | not_operator      // The connection hasn't logged in.
+  | real_clock        // Only a manual clock can be advanced.
   | no_game           // No game has been set up.
   | game_exists       // The last game hasn't been cleared.
   | already_thinking  // That team's clock is running already.

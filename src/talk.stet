@@ -86,6 +86,7 @@ fn run(edit state: State, command: Command) -> Text {
       state.clear_game()
       return "ok"
     }
+    :advance(time) => state.advance_manual_clock(time)
     :think(team) => state.game_to_edit().think(team)
     :throw => state.game_to_edit().throw()
   }
