@@ -14,9 +14,23 @@ pub type Length = Millis where it > 0
 
 // What the operator supplies for a game. Each team gets the same.
 pub data Rules {
-  ends: End,     // in regular play
-  time: Length,  // for all of regular play
+  ends: End,           // in regular play
+  time: Length,        // for all of regular play
+  extra_time: Length,  // for each extra end
 }
+
+// The ends that draw on the same allowances, which are all of regular play or else one extra end.
+data Period { first: End, last: End, time: Length }
+
+fn Rules.period_of(self, end: End) -> Period {
+  if end <= @ends {
+    Period { first: 1, last: @ends, time: @time }
+  } else {
+    Period { first: end, last: end, time: @extra_time }
+  }
+}
+
+fn Period.has(self, end: End) -> Bool { @first <= end <= @last }
 
 // One unbroken run of one team's clock.
 pub data Stretch { team: Team, end: End, length: Millis }
@@ -25,6 +39,7 @@ pub type Phase =
   | waiting   // The end hasn't begun.
   | thinking  // The last stretch is still growing.
   | stone     // A stone has been thrown.
+  | over      // The last end is over, unless the operator declares a tie.
 
 pub type Game {
   pub readonly rules: Rules,
@@ -37,8 +52,9 @@ pub type Game {
   // Between them, the teams are never charged for more time than has passed.
   claim @stretches.sum(stretch => stretch.length) <= @now - @started
   claim @stretches.size <= max_stretches
-  claim every stretch in @stretches { stretch.end <= @end }
-  claim if @is_mid_end() { @stretches.last() is some(last) and last.end == @end }
+  claim every stretch in @stretches { stretch.end <= @latest_end_played() }
+  claim (@stretches.last()?.end else 0) == @latest_end_played()
+  claim if @phase is :over { @end >= @rules.ends }
 
 pub fn Game.new(rules: Rules, now: Millis) -> Game {
   claim result.rules == rules and result.stretches.is_empty() and result.phase is :waiting
@@ -67,7 +83,12 @@ pub spec fn Game.has_charges_of(self, before: Game) -> Bool {
   }
 }
 
-fn Game.is_mid_end(self) -> Bool { @phase is not :waiting }
+// For claims: the end that the last stretch was in, or 0.
+spec fn Game.latest_end_played(self) -> Int {
+  if @phase is :waiting { @end - 1 } else { @end }
+}
+
+fn Game.is_mid_end(self) -> Bool { @phase is not (:waiting | :over) }
 
 pub fn Game.running(self) -> Team? {
   claim every team: Team { (result == team) == @is_thinking(team) }
@@ -75,11 +96,15 @@ pub fn Game.running(self) -> Team? {
   if @phase is :thinking { @stretches[@stretches.size - 1].team } else { none }
 }
 
-// This is negative if the team has gone over.
-pub fn Game.time_left(self, team: Team) -> Int {
-  claim result == @rules.time - @charged(team, 1, max_ends)
+// What's left of the allowance that `end` draws on. It's negative if the team has gone over.
+pub fn Game.time_left(self, team: Team, end: End) -> Int {
+  claim if end <= @rules.ends { result == @rules.time - @charged(team, 1, @rules.ends) }
+  claim if end > @rules.ends { result == @rules.extra_time - @charged(team, end, end) }
 
-  @rules.time - @stretches.sum(stretch => if stretch.team == team { stretch.length } else { 0 })
+  period = @rules.period_of(end)
+  period.time - @stretches.sum(stretch => {
+    if stretch.team == team and period.has(stretch.end) { stretch.length } else { 0 }
+  })
 }
 
 // ## Time
@@ -108,10 +133,14 @@ pub fn Game.advance_to(edit self, now: Millis) {
 
 // Starts a team's clock. If the other's is running, that stops at the same instant.
 pub fn Game.think(edit self, team: Team) {
-  claim succeeds == (not (old self).is_thinking(team) and old @stretches.size < max_stretches)
+  claim succeeds
+    == (old @phase is not :over
+      and not (old self).is_thinking(team)
+      and old @stretches.size < max_stretches)
   claim if succeeds { @is_thinking(team) }
   claim @has_charges_of(old self)
 
+  if @phase is :over { fail Refusal.game_over }
   if @running() == team { fail Refusal.already_thinking }
   if @stretches.size >= max_stretches { fail Refusal.game_full }
   @stretches.push(Stretch { team, end: @end, length: 0 })
@@ -124,5 +153,51 @@ pub fn Game.throw(edit self) {
   claim @has_charges_of(old self)
 
   if @phase is not :thinking { fail Refusal.no_clock_running }
+  @phase = :stone
+}
+
+// ## Ends
+
+pub fn Game.finish_end(edit self) {
+  claim succeeds == (old @phase is not (:waiting | :over))
+  claim if succeeds and old @end < @rules.ends { @phase is :waiting and @end == old @end + 1 }
+  claim if succeeds and old @end >= @rules.ends { @phase is :over and @end == old @end }
+  claim @has_charges_of(old self)
+
+  if not @is_mid_end() { fail Refusal.between_ends }
+  if @end < @rules.ends {
+    @end += 1
+    @phase = :waiting
+  } else {
+    @phase = :over
+  }
+}
+
+// Adds an extra end.
+pub fn Game.tie(edit self) {
+  claim succeeds == (old @phase is :over and old @end < max_ends)
+  claim if succeeds { @phase is :waiting and @end == old @end + 1 }
+  claim @has_charges_of(old self)
+
+  // Both teams start it with the whole allowance, whatever they saved or overspent before.
+  claim if succeeds {
+    every team: Team { @time_left(team, @end) == @rules.extra_time }
+  }
+
+  if @phase is not :over { fail Refusal.ends_remain }
+  if @end >= max_ends { fail Refusal.game_full }
+  @end += 1
+  @phase = :waiting
+}
+
+// Goes back into the latest end that was played, with both clocks at rest. Without this, finishing
+// an end by mistake would leave the game's real last end with no clock.
+pub fn Game.reopen_end(edit self) {
+  claim if succeeds { @phase is :stone }
+  claim @has_charges_of(old self)
+
+  if @is_mid_end() { fail Refusal.nothing_to_reopen }
+  latest = @stretches.last() else fail Refusal.nothing_to_reopen
+  @end = latest.end
   @phase = :stone
 }

@@ -8,7 +8,7 @@ import ./millis
 with scenarios
 
 const token = "a-token-for-the-tests"
-const new_game = "new ends=2 time=10:00"
+const new_game = "new ends=2 time=10:00 extra_time=2:00"
 
 fn with_flags(flags: List<Text>, scenario: fn()) {
   settings: List<Text> = ["OPERATORS=ann:{token}", "--listen", "127.0.0.1:8090"]
@@ -60,7 +60,8 @@ test "a scoreboard sees the game that the operator set up, until it's cleared" {
   with_server(() => {
     expect status() == "error no_game"
     reply = operator(new_game)
-    expect reply == "ok end=1 phase=waiting running=none stretch=0 red=10:00.000 yellow=10:00.000"
+    expect reply
+      == "ok end=1 extra=0 phase=waiting running=none stretch=0 red=10:00.000 yellow=10:00.000"
     expect status() == reply
 
     expect operator(new_game) == "error game_exists"
@@ -119,10 +120,21 @@ test "when operators start both clocks at once, only one runs" {
   })
 }
 
+test "a tie after the last end brings an extra end" {
+  with_manual_clock(() => {
+    shown = "end extra phase red"
+    _ = play([new_game, "think red", "advance 1:00"])
+    expect pick(play(["end", "advance 5:00"]), shown) == "2 0 waiting 9:00.000"
+    expect pick(play(["reopen"]), shown) == "1 0 stone 9:00.000"
+    expect pick(play(["end", "think red", "end"]), shown) == "2 0 over 9:00.000"
+    expect pick(play(["tie"]), shown) == "3 1 waiting 2:00.000"
+  })
+}
+
 test "a scoreboard can't change anything" {
   with_server(() => {
     before = operator(new_game)
-    for line in [new_game, "clear", "advance 0:01", "think red", "throw"] {
+    for line in [new_game, "clear", "advance 0:01", "think red", "throw", "end", "tie", "reopen"] {
       expect send("scoreboard", line) == "error not_operator"
     }
 

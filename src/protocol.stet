@@ -6,7 +6,7 @@ import ./refusal { Refusal }
 pub type Request = status | login(token: Text) | command(Command)
 
 // A request that changes something, which only an operator may send.
-pub type Command = new(Rules) | clear | advance(Millis) | think(Team) | throw
+pub type Command = new(Rules) | clear | advance(Millis) | think(Team) | throw | end | tie | reopen
 
 pub fn parse(line: [u8]) -> Request {
   words = (line.utf8() else fail Refusal.unknown_command).words().list()
@@ -20,6 +20,9 @@ pub fn parse(line: [u8]) -> Request {
     "advance" => parse_advance(arguments)
     "think" => only_team(arguments).map(team => :command(:think(team)))
     "throw" => alone(:command(:throw), arguments)
+    "end" => alone(:command(:end), arguments)
+    "tie" => alone(:command(:tie), arguments)
+    "reopen" => alone(:command(:reopen), arguments)
     else => fail Refusal.unknown_command
   }
 
@@ -43,10 +46,11 @@ fn parse_advance(arguments: [Str]) -> Request? {
 
 fn parse_new(arguments: [Str]) -> Request? {
   // With one argument for each setting, none can be unknown or repeated unless another is missing.
-  if arguments.size != 2 { return none }
+  if arguments.size != 3 { return none }
   :command(:new(Rules {
     ends: try End.of(try number_setting(arguments, "ends=")),
     time: try length_setting(arguments, "time="),
+    extra_time: try length_setting(arguments, "extra_time="),
   }))
 }
 
@@ -69,11 +73,12 @@ fn length_setting(arguments: [Str], prefix: Str) -> Length? {
 pub fn status_line(game: Game) -> Text {
   fields: List<Text> = [
     "end={game.end}",
+    "extra={max(game.end - game.rules.ends, 0)}",
     "phase={game.phase.name}",
     "running={game.running().map(team => team.name) else "none"}",
     "stretch={game.stretches.size}",
-    "red={millis.format(game.time_left(:red))}",
-    "yellow={millis.format(game.time_left(:yellow))}",
+    "red={millis.format(game.time_left(:red, game.end))}",
+    "yellow={millis.format(game.time_left(:yellow, game.end))}",
   ]
   "ok {fields.join(" ")}"
 }

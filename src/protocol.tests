@@ -1,7 +1,7 @@
-const settings = "ends=8 time=30:00"
+const settings = "ends=8 time=30:00 extra_time=4:30"
 
 test "a game's settings can come in any order" {
-  rules = Rules { ends: 8, time: 1_800_000 }
+  rules = Rules { ends: 8, time: 1_800_000, extra_time: 270_000 }
   expect parse("new {settings}") == :command(:new(rules))
   expect parse("new {settings.words().list().reversed().join("  ")}") == :command(:new(rules))
 }

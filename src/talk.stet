@@ -89,6 +89,9 @@ fn run(edit state: State, command: Command) -> Text {
     :advance(time) => state.advance_manual_clock(time)
     :think(team) => state.game_to_edit().think(team)
     :throw => state.game_to_edit().throw()
+    :end => state.game_to_edit().finish_end()
+    :tie => state.game_to_edit().tie()
+    :reopen => state.game_to_edit().reopen_end()
   }
 
   protocol.status_line(state.current_game())
