@@ -14,19 +14,22 @@ pub type Length = Millis where it > 0
 
 // What the operator supplies for a game. Each team gets the same.
 pub data Rules {
-  ends: End,           // in regular play
-  time: Length,        // for all of regular play
-  extra_time: Length,  // for each extra end
+  ends: End,             // in regular play
+  time: Length,          // for all of regular play
+  extra_time: Length,    // for each extra end
+  timeouts: Size,        // in all of regular play
+  extra_timeouts: Size,  // in each extra end
+  timeout_length: Length,
 }
 
 // The ends that draw on the same allowances, which are all of regular play or else one extra end.
-data Period { first: End, last: End, time: Length }
+data Period { first: End, last: End, time: Length, timeouts: Size }
 
 fn Rules.period_of(self, end: End) -> Period {
   if end <= @ends {
-    Period { first: 1, last: @ends, time: @time }
+    Period { first: 1, last: @ends, time: @time, timeouts: @timeouts }
   } else {
-    Period { first: end, last: end, time: @extra_time }
+    Period { first: end, last: end, time: @extra_time, timeouts: @extra_timeouts }
   }
 }
 
@@ -35,10 +38,13 @@ fn Period.has(self, end: End) -> Bool { @first <= end <= @last }
 // One unbroken run of one team's clock.
 pub data Stretch { team: Team, end: End, length: Millis }
 
+data Timeout { team: Team, end: End }
+
 pub type Phase =
   | waiting   // The end hasn't begun.
   | thinking  // The last stretch is still growing.
   | stone     // A stone has been thrown.
+  | timeout   // The last stretch was interrupted.
   | over      // The last end is over, unless the operator declares a tie.
 
 pub type Game {
@@ -48,6 +54,8 @@ pub type Game {
   pub readonly end: End = 1,
   pub readonly phase: Phase = :waiting,
   pub readonly stretches: List<Stretch> = [],
+  timeouts: List<Timeout> = [],
+  timeout_ends: Int = 0,  // when the latest timeout is up
 }
   // Between them, the teams are never charged for more time than has passed.
   claim @stretches.sum(stretch => stretch.length) <= @now - @started
@@ -55,6 +63,16 @@ pub type Game {
   claim every stretch in @stretches { stretch.end <= @latest_end_played() }
   claim (@stretches.last()?.end else 0) == @latest_end_played()
   claim if @phase is :over { @end >= @rules.ends }
+
+  // No team has more timeouts, or longer ones, than the operator allowed.
+  claim every team: Team { @timeouts_taken(team, 1, @rules.ends) <= @rules.timeouts }
+  claim every team: Team, end: Int {
+    if end > @rules.ends { @timeouts_taken(team, end, end) <= @rules.extra_timeouts }
+  }
+  claim if @phase is :timeout { @now < @timeout_ends <= @now + @rules.timeout_length }
+
+  // There's room for the stretch that follows a timeout.
+  claim if @phase is :timeout { @stretches.size < max_stretches }
 
 pub fn Game.new(rules: Rules, now: Millis) -> Game {
   claim result.rules == rules and result.stretches.is_empty() and result.phase is :waiting
@@ -74,6 +92,21 @@ pub spec fn Game.charged(self, team: Team, first: Int, last: Int) -> Int {
 // For claims: the team's clock runs.
 pub spec fn Game.is_thinking(self, team: Team) -> Bool {
   @phase is :thinking and @stretches.last() is some(last) and last.team == team
+}
+
+// For claims: how long the team will think between now and `later`, if no command comes.
+pub spec fn Game.thinks_for(self, team: Team, later: Int) -> Int {
+  if @stretches.last()?.team != team { return 0 }
+  match @phase {
+    :thinking => later - @now
+    :timeout => max(later - @timeout_ends, 0)
+    :waiting | :stone | :over => 0
+  }
+}
+
+// For claims: the team's timeouts in the ends from `first` to `last`.
+pub spec fn Game.timeouts_taken(self, team: Team, first: Int, last: Int) -> Int {
+  @timeouts.count(timeout => timeout.team == team and first <= timeout.end <= last)
 }
 
 // For claims: nobody has been charged or refunded anything since `before`.
@@ -107,6 +140,25 @@ pub fn Game.time_left(self, team: Team, end: End) -> Int {
   })
 }
 
+// How many more timeouts the team may call, in regular play or in the current extra end.
+pub fn Game.timeouts_left(self, team: Team) -> Int {
+  claim if @end <= @rules.ends {
+    result == @rules.timeouts - @timeouts_taken(team, 1, @rules.ends)
+  }
+
+  claim if @end > @rules.ends {
+    result == @rules.extra_timeouts - @timeouts_taken(team, @end, @end)
+  }
+
+  period = @rules.period_of(@end)
+  period.timeouts - @timeouts.count(timeout => timeout.team == team and period.has(timeout.end))
+}
+
+// How much longer the current timeout lasts, or 0 if there isn't one.
+pub fn Game.timeout_clock(self) -> Int {
+  if @phase is :timeout { @timeout_ends - @now } else { 0 }
+}
+
 // ## Time
 
 // This is the only way for time to be charged.
@@ -118,20 +170,34 @@ pub fn Game.advance_to(edit self, now: Millis) {
   claim every team: Team, first: Int, last: Int {
     @charged(team, first, last)
       == (old self).charged(team, first, last)
-        + if (old self).is_thinking(team) and first <= @end <= last { now - old @now } else { 0 }
+        + if first <= @end <= last { (old self).thinks_for(team, now) } else { 0 }
   }
 
   // The two clocks never both move.
   claim @charged(:red, 1, max_ends) == (old self).charged(:red, 1, max_ends)
     or @charged(:yellow, 1, max_ends) == (old self).charged(:yellow, 1, max_ends)
 
-  if @phase is :thinking { @stretches[@stretches.size - 1].length += now - @now }
+  // Both clocks rest for the whole of a timeout.
+  claim if old @phase is :timeout and now - old @now <= (old self).timeout_clock() {
+    @has_charges_of(old self)
+  }
+
+  match @phase {
+    :thinking => @stretches[@stretches.size - 1].length += now - @now
+    :timeout if now >= @timeout_ends => {
+      interrupted = @stretches[@stretches.size - 1].team
+      @stretches.push(Stretch { team: interrupted, end: @end, length: now - @timeout_ends })
+      @phase = :thinking
+    }
+    :timeout | :waiting | :stone | :over => {}
+  }
+
   @now = now
 }
 
 // ## Play
 
-// Starts a team's clock. If the other's is running, that stops at the same instant.
+// Starts a team's clock. The other's clock, or a timeout, stops at the same instant.
 pub fn Game.think(edit self, team: Team) {
   claim succeeds
     == (old @phase is not :over
@@ -147,13 +213,35 @@ pub fn Game.think(edit self, team: Team) {
   @phase = :thinking
 }
 
+// A throw also ends a timeout, which would otherwise start a clock while the stone moves.
 pub fn Game.throw(edit self) {
-  claim succeeds == (old @phase is :thinking)
+  claim succeeds == (old @phase is :thinking | :timeout)
   claim if succeeds { @phase is :stone }
   claim @has_charges_of(old self)
 
-  if @phase is not :thinking { fail Refusal.no_clock_running }
+  if @phase is not (:thinking | :timeout) { fail Refusal.no_clock_running }
   @phase = :stone
+}
+
+// Stops the running clock, which starts again when the timeout is up.
+pub fn Game.call_timeout(edit self, team: Team) {
+  claim succeeds
+    == (old @phase is :thinking
+      and (old self).timeouts_left(team) > 0
+      and old @stretches.size < max_stretches)
+  claim if succeeds {
+    @phase is :timeout and @timeout_clock() == @rules.timeout_length
+  }
+
+  claim if succeeds { @timeouts == old @timeouts + [Timeout { team, end: @end }] }
+  claim @has_charges_of(old self)
+
+  if @phase is not :thinking { fail Refusal.no_clock_running }
+  if @timeouts_left(team) <= 0 { fail Refusal.no_timeouts_left }
+  if @stretches.size >= max_stretches { fail Refusal.game_full }
+  @timeouts.push(Timeout { team, end: @end })
+  @timeout_ends = @now + @rules.timeout_length
+  @phase = :timeout
 }
 
 // ## Ends

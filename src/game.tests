@@ -1,4 +1,11 @@
-const rules = Rules { ends: 2, time: 1_000, extra_time: 100 }
+const rules = Rules {
+  ends: 2,
+  time: 1_000,
+  extra_time: 100,
+  timeouts: 2,
+  extra_timeouts: 1,
+  timeout_length: 50,
+}
 
 fn Game.pass(edit self, time: Millis) { @advance_to(@now + time) }
 
@@ -90,4 +97,41 @@ test "there's no end after the hundredth" {
   }
 
   expect game.tie() fails :game_full
+}
+
+test "both clocks rest in a timeout, and the interrupted one starts again when it's up" {
+  var game = Game(rules, 0)
+  game.think(:red)
+  game.pass(10)
+  game.call_timeout(each(Team.all))
+  game.pass(49)
+  expect game.clocks() == (990, 1_000) and game.timeout_clock() == 1
+  game.pass(8)
+  expect game.clocks() == (983, 1_000) and game.running() == :red
+}
+
+test "a throw or the finish of the end cuts a timeout short, and no clock starts afterward" {
+  var game = Game(rules, 0)
+  game.think(:red)
+  game.call_timeout(:red)
+  if each(true, false) { game.throw() } else { game.finish_end() }
+  game.pass(500)
+  expect game.clocks() == (1_000, 1_000) and game.timeout_clock() == 0
+}
+
+test "a team's timeouts last for all of regular play, and each extra end has its own" {
+  var game = Game(rules, 0)
+  for (allowed, yellow_has) in [(2, 2), (0, 2), (1, 1), (1, 1)] {
+    if game.phase is :over { game.tie() }
+    expect game.call_timeout(:red) fails :no_clock_running
+    game.think(:red)
+    for _ in 0..allowed {
+      game.call_timeout(:red)
+      game.think(:red)
+    }
+
+    expect game.call_timeout(:red) fails :no_timeouts_left
+    expect game.timeouts_left(:yellow) == yellow_has
+    game.finish_end()
+  }
 }

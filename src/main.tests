@@ -8,7 +8,9 @@ import ./millis
 with scenarios
 
 const token = "a-token-for-the-tests"
-const new_game = "new ends=2 time=10:00 extra_time=2:00"
+
+const new_game =
+  "new ends=2 time=10:00 extra_time=2:00 timeouts=2 extra_timeouts=1 timeout_length=1:00"
 
 fn with_flags(flags: List<Text>, scenario: fn()) {
   settings: List<Text> = ["OPERATORS=ann:{token}", "--listen", "127.0.0.1:8090"]
@@ -62,6 +64,7 @@ test "a scoreboard sees the game that the operator set up, until it's cleared" {
     reply = operator(new_game)
     expect reply
       == "ok end=1 extra=0 phase=waiting running=none stretch=0 red=10:00.000 yellow=10:00.000"
+        + " timeout=0:00.000 red_timeouts=2 yellow_timeouts=2"
     expect status() == reply
 
     expect operator(new_game) == "error game_exists"
@@ -131,10 +134,41 @@ test "a tie after the last end brings an extra end" {
   })
 }
 
+test "a scoreboard sees a timeout run out, with no word from the operator" {
+  with_server(() => {
+    reply = play([new_game, "think yellow", "timeout yellow"])
+    expect pick(reply, "phase running timeout yellow_timeouts") == "timeout none 1:00.000 1"
+    wait(59s)
+    expect pick(status(), "phase yellow") == "timeout {pick(reply, "yellow")}"
+    wait(1s)
+    expect pick(status(), "phase running stretch") == "thinking yellow 2"
+  })
+}
+
+test "when operators call the same timeout at once, the team pays for one" {
+  with_manual_clock(() => {
+    _ = play([new_game, "think red"])
+    for i in 0..3 { log_in("operator-{i}") }
+    replies = simulate(only: [], () => tasks.map_index(3, i => send("operator-{i}", "timeout red")))
+    expect replies.count(reply => reply == "error no_clock_running") == 2
+    expect pick(status(), "red_timeouts") == "1"
+  })
+}
+
 test "a scoreboard can't change anything" {
   with_server(() => {
     before = operator(new_game)
-    for line in [new_game, "clear", "advance 0:01", "think red", "throw", "end", "tie", "reopen"] {
+    for line in [
+      new_game,
+      "clear",
+      "advance 0:01",
+      "think red",
+      "throw",
+      "timeout red",
+      "end",
+      "tie",
+      "reopen",
+    ] {
       expect send("scoreboard", line) == "error not_operator"
     }
 

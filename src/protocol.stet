@@ -6,7 +6,16 @@ import ./refusal { Refusal }
 pub type Request = status | login(token: Text) | command(Command)
 
 // A request that changes something, which only an operator may send.
-pub type Command = new(Rules) | clear | advance(Millis) | think(Team) | throw | end | tie | reopen
+pub type Command =
+  | new(Rules)
+  | clear
+  | advance(Millis)
+  | think(Team)
+  | throw
+  | timeout(Team)
+  | end
+  | tie
+  | reopen
 
 pub fn parse(line: [u8]) -> Request {
   words = (line.utf8() else fail Refusal.unknown_command).words().list()
@@ -20,6 +29,7 @@ pub fn parse(line: [u8]) -> Request {
     "advance" => parse_advance(arguments)
     "think" => only_team(arguments).map(team => :command(:think(team)))
     "throw" => alone(:command(:throw), arguments)
+    "timeout" => only_team(arguments).map(team => :command(:timeout(team)))
     "end" => alone(:command(:end), arguments)
     "tie" => alone(:command(:tie), arguments)
     "reopen" => alone(:command(:reopen), arguments)
@@ -46,11 +56,14 @@ fn parse_advance(arguments: [Str]) -> Request? {
 
 fn parse_new(arguments: [Str]) -> Request? {
   // With one argument for each setting, none can be unknown or repeated unless another is missing.
-  if arguments.size != 3 { return none }
+  if arguments.size != 6 { return none }
   :command(:new(Rules {
     ends: try End.of(try number_setting(arguments, "ends=")),
     time: try length_setting(arguments, "time="),
     extra_time: try length_setting(arguments, "extra_time="),
+    timeouts: try Size.of(try number_setting(arguments, "timeouts=")),
+    extra_timeouts: try Size.of(try number_setting(arguments, "extra_timeouts=")),
+    timeout_length: try length_setting(arguments, "timeout_length="),
   }))
 }
 
@@ -79,6 +92,9 @@ pub fn status_line(game: Game) -> Text {
     "stretch={game.stretches.size}",
     "red={millis.format(game.time_left(:red, game.end))}",
     "yellow={millis.format(game.time_left(:yellow, game.end))}",
+    "timeout={millis.format(game.timeout_clock())}",
+    "red_timeouts={game.timeouts_left(:red)}",
+    "yellow_timeouts={game.timeouts_left(:yellow)}",
   ]
   "ok {fields.join(" ")}"
 }

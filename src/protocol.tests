@@ -1,7 +1,15 @@
-const settings = "ends=8 time=30:00 extra_time=4:30"
+const settings = "ends=8 time=30:00 extra_time=4:30 timeouts=2 extra_timeouts=1 timeout_length=1:00"
 
 test "a game's settings can come in any order" {
-  rules = Rules { ends: 8, time: 1_800_000, extra_time: 270_000 }
+  rules = Rules {
+    ends: 8,
+    time: 1_800_000,
+    extra_time: 270_000,
+    timeouts: 2,
+    extra_timeouts: 1,
+    timeout_length: 60_000,
+  }
+
   expect parse("new {settings}") == :command(:new(rules))
   expect parse("new {settings.words().list().reversed().join("  ")}") == :command(:new(rules))
 }

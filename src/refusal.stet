@@ -10,6 +10,7 @@ pub type Refusal =
   | game_exists        // The last game hasn't been cleared.
   | already_thinking   // That team's clock is running already.
   | no_clock_running   // Neither team is thinking.
+  | no_timeouts_left   // The team has used all that it's allowed.
   | between_ends       // No end is being played.
   | game_over          // The last end is over.
   | ends_remain        // The game can't be tied until its last end is over.

@@ -89,6 +89,7 @@ fn run(edit state: State, command: Command) -> Text {
     :advance(time) => state.advance_manual_clock(time)
     :think(team) => state.game_to_edit().think(team)
     :throw => state.game_to_edit().throw()
+    :timeout(team) => state.game_to_edit().call_timeout(team)
     :end => state.game_to_edit().finish_end()
     :tie => state.game_to_edit().tie()
     :reopen => state.game_to_edit().reopen_end()

@@ -8,7 +8,7 @@ import subprocess
 
 PORT = int(os.environ["PORT"])
 TOKEN = secrets.token_hex(16)
-NEW_GAME = "new ends=8 time=30:00 extra_time=4:30"
+NEW_GAME = "new ends=8 time=30:00 extra_time=4:30 timeouts=1 extra_timeouts=1 timeout_length=1:00"
 
 
 @contextlib.contextmanager
