@@ -140,6 +140,19 @@ pub fn Game.time_left(self, team: Team, end: End) -> Int {
   })
 }
 
+// This is worked out from the stretches each time, so a correction can set it or clear it.
+pub fn Game.has_run_out(self, team: Team) -> Bool {
+  claim result
+    == (@charged(team, 1, @rules.ends) >= @rules.time
+      or any end in @rules.ends + 1..=max_ends { @charged(team, end, end) >= @rules.extra_time })
+
+  for end in @rules.ends..=max(@rules.ends, @end) {
+    if @time_left(team, end) <= 0 { return true }
+  }
+
+  false
+}
+
 // How many more timeouts the team may call, in regular play or in the current extra end.
 pub fn Game.timeouts_left(self, team: Team) -> Int {
   claim if @end <= @rules.ends {

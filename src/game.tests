@@ -135,3 +135,23 @@ test "a team's timeouts last for all of regular play, and each extra end has its
     game.finish_end()
   }
 }
+
+test "a team is out from the instant that its clock reaches zero, and the clock runs on" {
+  var game = Game(rules, 0)
+  game.think(:red)
+  game.pass(999)
+  expect not game.has_run_out(:red)
+  game.pass(1)
+  expect game.has_run_out(:red) and not game.has_run_out(:yellow)
+  game.pass(30)
+  expect game.clocks() == (-30, 1_000)
+}
+
+test "time saved earlier is no help in an extra end, and the next doesn't undo running out" {
+  var game = tied_game()
+  game.shot(:yellow, 100)
+  expect game.has_run_out(:yellow)
+  game.finish_end()
+  game.tie()
+  expect game.clocks() == (100, 100) and game.has_run_out(:yellow)
+}

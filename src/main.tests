@@ -64,7 +64,7 @@ test "a scoreboard sees the game that the operator set up, until it's cleared" {
     reply = operator(new_game)
     expect reply
       == "ok end=1 extra=0 phase=waiting running=none stretch=0 red=10:00.000 yellow=10:00.000"
-        + " timeout=0:00.000 red_timeouts=2 yellow_timeouts=2"
+        + " timeout=0:00.000 red_timeouts=2 yellow_timeouts=2 out=none"
     expect status() == reply
 
     expect operator(new_game) == "error game_exists"
@@ -152,6 +152,16 @@ test "when operators call the same timeout at once, the team pays for one" {
     replies = simulate(only: [], () => tasks.map_index(3, i => send("operator-{i}", "timeout red")))
     expect replies.count(reply => reply == "error no_clock_running") == 2
     expect pick(status(), "red_timeouts") == "1"
+  })
+}
+
+test "the status says who has run out" {
+  with_manual_clock(() => {
+    first = each("red", "yellow")
+    second = if first == "red" { "yellow" } else { "red" }
+    expect pick(play([new_game, "think {first}", "advance 10:02"]), "{first} out")
+      == "-0:02.000 {first}"
+    expect pick(play(["think {second}", "advance 10:00"]), "out") == "both"
   })
 }
 

@@ -95,6 +95,14 @@ pub fn status_line(game: Game) -> Text {
     "timeout={millis.format(game.timeout_clock())}",
     "red_timeouts={game.timeouts_left(:red)}",
     "yellow_timeouts={game.timeouts_left(:yellow)}",
+    "out={out_field(game.has_run_out(:red), game.has_run_out(:yellow))}",
   ]
   "ok {fields.join(" ")}"
+}
+
+table out_field(is_red_out: Bool, is_yellow_out: Bool) -> Str {
+  false | false => "none"
+  true  | false => "red"
+  false | true  => "yellow"
+  true  | true  => "both"
 }
