@@ -302,3 +302,41 @@ pub fn Game.reopen_end(edit self) {
   @end = latest.end
   @phase = :stone
 }
+
+// ## Corrections
+
+// Charges a stretch to `team`, in place of the other. Stretches are numbered from 1. If it's the
+// one that's running, or that a timeout interrupted, it's also `team`'s clock that runs on.
+pub fn Game.move_stretch(edit self, number: Int, team: Team) {
+  claim succeeds == (1 <= number <= old @stretches.size and old @stretches[number - 1].team != team)
+  claim identical(self, Game { ..old self, stretches: @stretches })
+
+  // Exactly that time moves across, in the end where it was spent.
+  claim if succeeds {
+    moved = old @stretches[number - 1]
+    every each_team: Team, first: Int, last: Int {
+      amount = if first <= moved.end <= last { moved.length } else { 0 }
+      @charged(each_team, first, last) - (old self).charged(each_team, first, last)
+        == if each_team == team { amount } else { -amount }
+    }
+  }
+
+  // No time is lost or made up, in any allowance.
+  claim every end: End {
+    @time_left(:red, end) + @time_left(:yellow, end)
+      == (old self).time_left(:red, end) + (old self).time_left(:yellow, end)
+  }
+
+  // A correction to regular play leaves every extra end's allowances untouched.
+  claim if succeeds and old @stretches[number - 1].end <= @rules.ends {
+    every each_team: Team, end: End {
+      if end > @rules.ends {
+        @time_left(each_team, end) == (old self).time_left(each_team, end)
+      }
+    }
+  }
+
+  if not (1 <= number <= @stretches.size) { fail Refusal.no_such_stretch }
+  if @stretches[number - 1].team == team { fail Refusal.already_charged }
+  @stretches[number - 1].team = team
+}

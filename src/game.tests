@@ -155,3 +155,52 @@ test "time saved earlier is no help in an extra end, and the next doesn't undo r
   game.tie()
   expect game.clocks() == (100, 100) and game.has_run_out(:yellow)
 }
+
+test "a correction can clear one team and put the other out" {
+  var game = Game(rules, 0)
+  for (team, time) in [(Team.red, 600), (Team.yellow, 550), (Team.red, 450)] {
+    game.shot(team, time)
+  }
+
+  expect game.has_run_out(:red) and not game.has_run_out(:yellow)
+  game.move_stretch(3, :yellow)
+  expect game.clocks() == (400, 0)
+  expect game.has_run_out(:yellow) and not game.has_run_out(:red)
+}
+
+test "a correction to regular play can put a team out, but leaves the extra end's clocks alone" {
+  var game = tied_game()
+  game.shot(:red, 30)
+  game.move_stretch(2, :red)
+  expect not game.has_run_out(:red)
+  game.move_stretch(4, :red)
+  expect game.has_run_out(:red) and game.clocks() == (70, 100)
+}
+
+test "a correction to an extra end leaves regular play and other extra ends alone" {
+  var game = tied_game()
+  game.shot(:red, 30)
+  game.finish_end()
+  game.tie()
+  game.move_stretch(5, :yellow)
+  expect [2, 3, 4].map(end => game.time_left(:red, end)) == [400, 100, 100]
+  expect [2, 3, 4].map(end => game.time_left(:yellow, end)) == [600, 70, 100]
+}
+
+test "correcting the latest stretch changes whose clock runs on, even across a timeout" {
+  var game = Game(rules, 0)
+  game.think(:red)
+  game.pass(10)
+  has_timeout = each(false, true)
+  if has_timeout { game.call_timeout(:yellow) }
+  game.move_stretch(1, :yellow)
+  game.pass(if has_timeout { 55 } else { 5 })
+  expect game.clocks() == (1_000, 985)
+}
+
+test "a correction that's repeated, or names no stretch, is refused" {
+  var game = tied_game()
+  game.move_stretch(1, :yellow)
+  expect game.move_stretch(1, :yellow) fails :already_charged
+  expect game.move_stretch(each(0, 5, Int.min_value()), :red) fails :no_such_stretch
+}

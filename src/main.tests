@@ -165,20 +165,35 @@ test "the status says who has run out" {
   })
 }
 
+test "the operator finds a stretch in the log, and moves it" {
+  with_manual_clock(() => {
+    _ = play([new_game, "think red", "advance 9:00", "throw", "think red", "advance 1:30.25"])
+    expect pick(play(["end"]), "red yellow out") == "-0:30.250 10:00.000 red"
+    expect operator("log").lines() == [
+      "ok stretches=2",
+      "stretch=1 end=1 team=red length=9:00.000",
+      "stretch=2 end=1 team=red length=1:30.250",
+    ]
+    expect pick(play(["move 2 yellow"]), "red yellow out") == "1:00.000 8:29.750 none"
+  })
+}
+
+test "when operators make the same correction at once, the time moves once" {
+  with_manual_clock(() => {
+    _ = play([new_game, "think red", "advance 0:30", "throw"])
+    for i in 0..2 { log_in("operator-{i}") }
+    replies =
+      simulate(only: [], () => tasks.map_index(2, i => send("operator-{i}", "move 1 yellow")))
+    expect replies.count(reply => reply == "error already_charged") == 1
+    expect pick(status(), "red yellow") == "10:00.000 9:30.000"
+  })
+}
+
 test "a scoreboard can't change anything" {
   with_server(() => {
     before = operator(new_game)
-    for line in [
-      new_game,
-      "clear",
-      "advance 0:01",
-      "think red",
-      "throw",
-      "timeout red",
-      "end",
-      "tie",
-      "reopen",
-    ] {
+    others = "clear,advance 0:01,think red,throw,timeout red,end,tie,reopen,move 1 red,log"
+    for line in "{new_game},{others}".split(',') {
       expect send("scoreboard", line) == "error not_operator"
     }
 

@@ -3,7 +3,7 @@ import ./game { End, Game, Length, Rules, Team }
 import ./millis { Millis }
 import ./refusal { Refusal }
 
-pub type Request = status | login(token: Text) | command(Command)
+pub type Request = status | log | login(token: Text) | command(Command)
 
 // A request that changes something, which only an operator may send.
 pub type Command =
@@ -16,6 +16,7 @@ pub type Command =
   | end
   | tie
   | reopen
+  | move(stretch: Int, team: Team)
 
 pub fn parse(line: [u8]) -> Request {
   words = (line.utf8() else fail Refusal.unknown_command).words().list()
@@ -23,6 +24,7 @@ pub fn parse(line: [u8]) -> Request {
   arguments = words[1..]
   request: Request? = match name {
     "status" => alone(:status, arguments)
+    "log" => alone(:log, arguments)
     "login" => if arguments is [token] { :login(token) } else { none }
     "new" => parse_new(arguments)
     "clear" => alone(:command(:clear), arguments)
@@ -33,6 +35,7 @@ pub fn parse(line: [u8]) -> Request {
     "end" => alone(:command(:end), arguments)
     "tie" => alone(:command(:tie), arguments)
     "reopen" => alone(:command(:reopen), arguments)
+    "move" => parse_move(arguments)
     else => fail Refusal.unknown_command
   }
 
@@ -52,6 +55,11 @@ fn only_team(arguments: [Str]) -> Team? {
 fn parse_advance(arguments: [Str]) -> Request? {
   [time] = arguments else return none
   :command(:advance(try millis.parse(time)))
+}
+
+fn parse_move(arguments: [Str]) -> Request? {
+  [number, team] = arguments else return none
+  :command(:move(try number.parse_digits(10), try Team.from_name(team)))
 }
 
 fn parse_new(arguments: [Str]) -> Request? {
@@ -105,4 +113,15 @@ table out_field(is_red_out: Bool, is_yellow_out: Bool) -> Str {
   true  | false => "red"
   false | true  => "yellow"
   true  | true  => "both"
+}
+
+// Lists the stretches, so that the operator can find the one to correct.
+pub fn log_lines(game: Game) -> Text {
+  var lines = "ok stretches={game.stretches.size}"
+  for index, stretch in game.stretches {
+    lines.add("\nstretch={index + 1} end={stretch.end} team={stretch.team.name}")
+    lines.add(" length={millis.format(stretch.length)}")
+  }
+
+  lines
 }

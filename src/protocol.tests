@@ -23,6 +23,9 @@ expect parse("new {settings.replace("30:00", "0:00")}") fails :bad_arguments
 expect parse("think yellow") == :command(:think(:yellow))
 expect parse("think blue") fails :bad_arguments
 expect parse("think red yellow") fails :bad_arguments
+expect parse("move 12 red") == :command(:move(12, :red))
+expect parse("move red 12") fails :bad_arguments
+expect parse("move 99999999999999999999 red") fails :bad_arguments
 expect parse("clear all") fails :bad_arguments
 expect parse("") fails :unknown_command
 expect parse([0xff]) fails :unknown_command

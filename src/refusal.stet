@@ -15,4 +15,6 @@ pub type Refusal =
   | game_over          // The last end is over.
   | ends_remain        // The game can't be tied until its last end is over.
   | nothing_to_reopen  // An end is being played, or none has been.
+  | no_such_stretch    // The game has no stretch with that number.
+  | already_charged    // The stretch is charged to that team already.
   | game_full          // The game has reached a quota.

@@ -54,6 +54,11 @@ fn respond(
 ) -> Text {
   match protocol.parse(line) {
     :status => shared_state.read(Shared, state => protocol.status_line(state.current_game()))
+    :log => {
+      // This is the one reply that can be large, so strangers can't ask for it.
+      if role is not :operator { fail Refusal.not_operator }
+      shared_state.read(Shared, state => protocol.log_lines(state.current_game()))
+    }
     :login(token) => {
       log_in(edit connection, token, operators)
       role = :operator
@@ -93,6 +98,7 @@ fn run(edit state: State, command: Command) -> Text {
     :end => state.game_to_edit().finish_end()
     :tie => state.game_to_edit().tie()
     :reopen => state.game_to_edit().reopen_end()
+    :move(stretch, team) => state.game_to_edit().move_stretch(stretch, team)
   }
 
   protocol.status_line(state.current_game())
