@@ -186,6 +186,15 @@ pub fn Game.advance_to(edit self, now: Millis) {
         + if first <= @end <= last { (old self).thinks_for(team, now) } else { 0 }
   }
 
+  // Time alone never stops a clock, and starts one only at the end of a timeout.
+  claim if old @phase is :timeout and now >= old @timeout_ends {
+    @phase is :thinking
+  } else {
+    @phase == old @phase
+  }
+
+  claim @stretches.last()?.team == (old @stretches).last()?.team
+
   // The two clocks never both move.
   claim @charged(:red, 1, max_ends) == (old self).charged(:red, 1, max_ends)
     or @charged(:yellow, 1, max_ends) == (old self).charged(:yellow, 1, max_ends)
