@@ -1,10 +1,13 @@
 #!/usr/bin/env python3
 """Runs the built server over real sockets. The test runner sets PROGRAM and PORT."""
+import concurrent.futures
 import contextlib
 import os
+import random
 import secrets
 import socket
 import subprocess
+import time
 
 PORT = int(os.environ["PORT"])
 TOKEN = secrets.token_hex(16)
@@ -55,4 +58,76 @@ def many_scoreboards():
             assert scoreboard.ok("status") == game
 
 
+def millis(text):
+    minutes, seconds = text.split(":")
+    return int(minutes) * 60_000 + int(seconds.replace(".", ""))
+
+
+def read_log(operator):
+    count = int(operator.ok("log")["stretches"])
+    return [dict(field.split("=") for field in operator.read_line().split()) for _ in range(count)]
+
+
+def operators_who_disagree():
+    """One clock or the other always runs, so together they have to lose just the time that passes."""
+
+    def meddle(seed):
+        client, rng = log_in(), random.Random(seed)
+        for _ in range(300):
+            team = rng.choice(["red", "yellow"])
+            reply = client.send(rng.choice([f"think {team}", f"move {rng.randint(1, 99)} {team}"]))
+            assert reply.startswith(("ok ", "error already_", "error no_such_stretch")), reply
+
+    with server():
+        operator = log_in()
+        operator.ok(NEW_GAME)
+        think_sent = time.monotonic()
+        operator.ok("think red")
+        think_answered = time.monotonic()
+        with concurrent.futures.ThreadPoolExecutor(16) as pool:
+            list(pool.map(meddle, range(16)))
+        throw_sent = time.monotonic()
+        game = operator.ok("throw")
+        throw_answered = time.monotonic()
+
+        used = {team: millis("30:00.000") - millis(game[team]) for team in ["red", "yellow"]}
+        # The server reads its clock in whole milliseconds.
+        least = (throw_sent - think_answered) * 1000 - 1
+        most = (throw_answered - think_sent) * 1000 + 1
+        assert least <= sum(used.values()) <= most, (least, used, most)
+        log = read_log(operator)
+        for team in used:
+            assert used[team] == sum(millis(row["length"]) for row in log if row["team"] == team)
+
+
+def largest_game():
+    """Plays 5,000 stretches in 100 ends, of which 92 are extra."""
+    with server("--manual-clock"):
+        operator = log_in()
+        operator.ok(NEW_GAME)
+        for end in range(1, 101):
+            if end > 1:
+                operator.ok("end")
+            if end > 8:
+                operator.ok("tie")
+            for team in ["red", "yellow"] * 25:
+                operator.ok(f"think {team}")
+                operator.ok("advance 0:01")
+
+        assert operator.send("think red") == "error game_full"
+        assert operator.send("timeout yellow") == "error game_full"
+        assert len(read_log(operator)) == 5_000
+        assert operator.ok("move 1 yellow")["red"] == "4:05.000"
+        assert operator.ok("move 5000 red")["red"] == "4:04.000"
+        assert operator.ok("end")["out"] == "none"
+        assert operator.send("tie") == "error game_full"
+
+        scoreboard, started = Client(), time.monotonic()
+        for _ in range(200):
+            scoreboard.ok("status")
+        print(f"a status of the largest game takes {(time.monotonic() - started) * 5:.2f} ms")
+
+
 many_scoreboards()
+operators_who_disagree()
+largest_game()
