@@ -15,3 +15,17 @@ SPEC.md leaves these open. Each says what the server does for now.
 5. Each extra end starts with a fresh allowance, and a correction to regular play never touches it.
 6. No team gets more timeouts, or longer ones, than the operator allowed.
 7. Only the operator can change the clocks, and a refused command changes nothing.
+
+## Other rules
+- A team is out from the instant that its clock shows zero. It stays out in later ends, unless a correction clears it. If both are out, the server doesn't say which was first.
+- Time and timeouts that weren't used don't carry into an extra end.
+- A timeout can be called only while a clock runs, for either team. `think`, `throw` and `end` cut it short.
+- The thinking after a timeout is a new stretch, so a turn that a timeout split takes two corrections.
+- Moving the latest stretch also changes whose clock runs on, or starts again after the current timeout.
+- A correction moves a whole stretch, and no timeout. It can be made until the game is cleared, and undone by moving the stretch back.
+- An end can't be finished until a clock has run in it. A reopened end has the phase `stone`.
+- Allowances and the length of a timeout have to be more than zero. A count of timeouts may be zero.
+- A command takes effect when the server reads it, to the millisecond. Setting the machine's date moves no clock.
+- A game has room for 100 ends, counting extra ones, and 5,000 stretches. Past those, `tie`, `think` and `timeout` get `error game_full`.
+- A connection is closed after a failed login, a line of over 1,024 bytes (`error line_too_long`), or an unknown command from a client that hasn't logged in.
+- A client that hasn't logged in is disconnected after a minute's silence, or after five seconds' if the server is full and another needs its place. An operator may stay silent for any time. A client that finds no place gets `error server_full`.

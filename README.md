@@ -1,3 +1,71 @@
 # Thinking time
 
-A TCP server that keeps two curling teams' thinking time.
+A TCP server that keeps two curling teams' thinking time. An operator says what's happening on the ice, and scoreboards read the clocks. If a stretch of thinking was charged to the wrong team, the operator moves it across, and the server decides afresh who has run out.
+
+## Running it
+
+    stet build
+    export TOKEN=$(od -An -N16 -tx1 /dev/urandom | tr -d ' \n')
+    OPERATORS=ann:$TOKEN tmp/main --listen 127.0.0.1:7000 --manual-clock &
+
+OPERATORS lists `name:token` pairs, separated by commas. Nothing is encrypted, so keep the server on the rink's own network. It holds one game, in memory, and a restart loses it.
+
+`--manual-clock` is for tests: time stands still until the operator sends `advance`. Leave it out for a real game. Here, in bash, red runs out because of a mistake, and is then cleared:
+
+    exec 3<> /dev/tcp/127.0.0.1/7000
+    say() { echo "$1" >&3; read -r reply <&3; echo "$reply"; }
+    say "login $TOKEN"
+    say "new ends=8 time=30:00 extra_time=4:30 timeouts=1 extra_timeouts=1 timeout_length=1:00"
+    say "think red"; say "advance 29:00"; say "throw"
+    say "think red"; say "advance 1:30"; say "throw"
+    say "move 2 yellow"
+
+The last two replies are:
+
+    ok end=1 extra=0 phase=stone running=none stretch=2 red=-0:30.000 yellow=30:00.000 timeout=0:00.000 red_timeouts=1 yellow_timeouts=1 out=red
+    ok end=1 extra=0 phase=stone running=none stretch=2 red=1:00.000 yellow=28:30.000 timeout=0:00.000 red_timeouts=1 yellow_timeouts=1 out=none
+
+## The protocol
+A request is one line of lower-case words. A TEAM is `red` or `yellow`, and a TIME is minutes and seconds, such as `38:00` or `0:02.5`. A *stretch* is one unbroken run of one clock, and stretches are numbered from 1. Anyone may send `status` and `login`, and the rest are for operators.
+
+| Request | What it does |
+|-|-|
+| `status` | Reads the clocks. A scoreboard sends this as often as it redraws |
+| `login TOKEN` | Makes this connection an operator's |
+| `new ends=N time=TIME extra_time=TIME timeouts=N extra_timeouts=N timeout_length=TIME` | Sets up a game. `time` and `timeouts` are each team's for all of regular play, and the `extra_` ones for each extra end |
+| `think TEAM` | Starts that team's clock, and stops the other's or a timeout |
+| `throw` | A stone is thrown, and both clocks rest |
+| `timeout TEAM` | Spends one of the team's timeouts. The running clock rests until it's up |
+| `end` | The end is over, and both clocks rest |
+| `tie` | After the last end, adds an extra one |
+| `reopen` | Takes back `end`, and any `tie` after it, until a clock next starts |
+| `log` | Lists the stretches: `ok stretches=N`, then N lines like `stretch=2 end=1 team=red length=1:30.000` |
+| `move N TEAM` | Charges stretch N to that team in place of the other |
+| `clear` | Discards the game, so that `new` can set up another |
+| `advance TIME` | Moves a manual clock forward |
+
+A refusal is `error` and one of the words in [src/refusal.stet](src/refusal.stet). Otherwise `login` and `clear` reply `ok`, and all the others but `log` reply with the status:
+
+| Field | What it shows |
+|-|-|
+| `end`, `extra` | The current or coming end, and which extra end that is, or 0 |
+| `phase` | `waiting` for the end to begin, `thinking`, `stone`, `timeout` or `over` |
+| `running` | The team whose clock runs, or `none` |
+| `stretch` | The latest stretch's number |
+| `red`, `yellow` | The time left in regular play, or in this extra end. It's negative for a team that has gone over |
+| `timeout` | What's left of the current timeout |
+| `red_timeouts`, `yellow_timeouts` | How many more the team may call |
+| `out` | Who has used up any allowance in this game: `none`, `red`, `yellow` or `both` |
+
+## What's proved
+These are about the game in src/game.stet, whose fields no other module can write.
+- When time passes, at most one team is charged, and it's charged exactly the time that it spent thinking. Together the teams are never charged more than has passed.
+- Nobody is charged while a stone moves, in a timeout or between ends. No command but a correction changes what a team has been charged.
+- A correction is accepted for any stretch that's charged to the other team, and moves exactly its time, in the end where it was spent.
+- A correction to regular play leaves the time left in every extra end untouched, and each extra end starts with its whole allowance.
+- A team is out exactly when its stretches, as corrected, add up to an allowance or more.
+- No team gets more timeouts, or longer ones, than the operator allowed.
+
+It's also proved, in src/talk.stet, that a connection changes nothing until it has shown an operator's token.
+
+The rest is only tested. That includes reading requests and writing replies, that each command reaches the right rule with the right time, that commands from several connections take effect one at a time, and that a refused one changes nothing. The tests run the server on simulated time, compare the game with a tick-by-tick model, and drive the built program with 16 operators at once and through the largest game. That time never goes backward is checked on every call.
