@@ -74,8 +74,23 @@ pub type Game {
   // There's room for the stretch that follows a timeout.
   claim if @phase is :timeout { @stretches.size < max_stretches }
 
+  // No timeout is counted against an end that hasn't begun.
+  claim every timeout in @timeouts { timeout.end <= @latest_end_played() }
+
+  // A spent timeout stays spent, and neither a command nor passing time moves its finish.
+  claim every method { @timeouts.starts_with(old @timeouts) }
+  claim every method except [call_timeout] {
+    @timeouts == old @timeouts and @timeout_ends == old @timeout_ends
+  }
+
+  // Nobody gets a timeout for free, as they would if one were resumed or stretched.
+  claim every method {
+    if @timeout_clock() > (old self).timeout_clock() { @timeouts.size == old @timeouts.size + 1 }
+  }
+
 pub fn Game.new(rules: Rules, now: Millis) -> Game {
   claim result.rules == rules and result.stretches.is_empty() and result.phase is :waiting
+  claim every team: Team { result.timeouts_left(team) == rules.timeouts }
 
   Game { rules, started: now, now }
 }
@@ -163,12 +178,17 @@ pub fn Game.timeouts_left(self, team: Team) -> Int {
     result == @rules.extra_timeouts - @timeouts_taken(team, @end, @end)
   }
 
+  claim result >= 0
+
   period = @rules.period_of(@end)
   period.timeouts - @timeouts.count(timeout => timeout.team == team and period.has(timeout.end))
 }
 
 // How much longer the current timeout lasts, or 0 if there isn't one.
 pub fn Game.timeout_clock(self) -> Int {
+  claim 0 <= result <= @rules.timeout_length
+  claim (result > 0) == (@phase is :timeout)
+
   if @phase is :timeout { @timeout_ends - @now } else { 0 }
 }
 
@@ -198,6 +218,9 @@ pub fn Game.advance_to(edit self, now: Millis) {
   // The two clocks never both move.
   claim @charged(:red, 1, max_ends) == (old self).charged(:red, 1, max_ends)
     or @charged(:yellow, 1, max_ends) == (old self).charged(:yellow, 1, max_ends)
+
+  // A timeout runs down by just the time that passed.
+  claim @timeout_clock() == max((old self).timeout_clock() - (now - old @now), 0)
 
   // Both clocks rest for the whole of a timeout.
   claim if old @phase is :timeout and now - old @now <= (old self).timeout_clock() {
@@ -258,6 +281,12 @@ pub fn Game.call_timeout(edit self, team: Team) {
   claim if succeeds { @timeouts == old @timeouts + [Timeout { team, end: @end }] }
   claim @has_charges_of(old self)
 
+  // It costs that team one timeout, and the other team none.
+  claim every each_team: Team {
+    cost = if succeeds and each_team == team { 1 } else { 0 }
+    @timeouts_left(each_team) == (old self).timeouts_left(each_team) - cost
+  }
+
   if @phase is not :thinking { fail Refusal.no_clock_running }
   if @timeouts_left(team) <= 0 { fail Refusal.no_timeouts_left }
   if @stretches.size >= max_stretches { fail Refusal.game_full }
@@ -292,6 +321,10 @@ pub fn Game.tie(edit self) {
   // Both teams start it with the whole allowance, whatever they saved or overspent before.
   claim if succeeds {
     every team: Team { @time_left(team, @end) == @rules.extra_time }
+  }
+
+  claim if succeeds {
+    every team: Team { @timeouts_left(team) == @rules.extra_timeouts }
   }
 
   if @phase is not :over { fail Refusal.ends_remain }
