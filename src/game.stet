@@ -88,8 +88,24 @@ pub type Game {
     if @timeout_clock() > (old self).timeout_clock() { @timeouts.size == old @timeouts.size + 1 }
   }
 
+  // The allowances are fixed, no command moves the time, and only those about ends change the end.
+  claim every method { @rules == old @rules and @started == old @started }
+  claim every method except [advance_to] { @now == old @now }
+  claim every method except [finish_end, tie, reopen_end] { @end == old @end }
+  claim every method {
+    if fails { identical(self, old self) }
+  }
+
+  // A number that the operator read in the log always names the same stretch.
+  claim every method { @keeps_stretches_of(old self) }
+  claim every method except [move_stretch] {
+    every index, stretch in old @stretches { @stretches[index].team == stretch.team }
+  }
+  claim every method except [advance_to, think, move_stretch] { @stretches == old @stretches }
+
 pub fn Game.new(rules: Rules, now: Millis) -> Game {
   claim result.rules == rules and result.stretches.is_empty() and result.phase is :waiting
+  claim result.end == 1 and result.started == now and result.now == now
   claim every team: Team { result.timeouts_left(team) == rules.timeouts }
 
   Game { rules, started: now, now }
@@ -128,6 +144,16 @@ pub spec fn Game.timeouts_taken(self, team: Team, first: Int, last: Int) -> Int 
 pub spec fn Game.has_charges_of(self, before: Game) -> Bool {
   every team: Team, first: Int, last: Int {
     @charged(team, first, last) == before.charged(team, first, last)
+  }
+}
+
+// For claims: each stretch of `before` has kept its number and its end, and its length too unless
+// its clock was running.
+pub spec fn Game.keeps_stretches_of(self, before: Game) -> Bool {
+  @stretches.size >= before.stretches.size and every index, stretch in before.stretches {
+    was_running = before.phase is :thinking and index == before.stretches.size - 1
+    growth = if was_running { @now - before.now } else { 0 }
+    @stretches[index].end == stretch.end and @stretches[index].length == stretch.length + growth
   }
 }
 
@@ -208,9 +234,9 @@ pub fn Game.advance_to(edit self, now: Millis) {
 
   // Time alone never stops a clock, and starts one only at the end of a timeout.
   claim if old @phase is :timeout and now >= old @timeout_ends {
-    @phase is :thinking
+    @phase is :thinking and @stretches.size == old @stretches.size + 1
   } else {
-    @phase == old @phase
+    @phase == old @phase and @stretches.size == old @stretches.size
   }
 
   claim @stretches.last()?.team == (old @stretches).last()?.team
@@ -249,6 +275,10 @@ pub fn Game.think(edit self, team: Team) {
       and not (old self).is_thinking(team)
       and old @stretches.size < max_stretches)
   claim if succeeds { @is_thinking(team) }
+  claim if succeeds {
+    @stretches == old @stretches + [Stretch { team, end: @end, length: 0 }]
+  }
+
   claim @has_charges_of(old self)
 
   if @phase is :over { fail Refusal.game_over }
@@ -336,7 +366,12 @@ pub fn Game.tie(edit self) {
 // Goes back into the latest end that was played, with both clocks at rest. Without this, finishing
 // an end by mistake would leave the game's real last end with no clock.
 pub fn Game.reopen_end(edit self) {
+  claim succeeds == (old @phase is :over or (old @phase is :waiting and old @end > 1))
   claim if succeeds { @phase is :stone }
+  claim if succeeds {
+    @end == if old @phase is :over { old @end } else { old @end - 1 }
+  }
+
   claim @has_charges_of(old self)
 
   if @is_mid_end() { fail Refusal.nothing_to_reopen }
@@ -352,6 +387,14 @@ pub fn Game.reopen_end(edit self) {
 pub fn Game.move_stretch(edit self, number: Int, team: Team) {
   claim succeeds == (1 <= number <= old @stretches.size and old @stretches[number - 1].team != team)
   claim identical(self, Game { ..old self, stretches: @stretches })
+
+  // No other stretch changes hands, and none is added.
+  claim @stretches.size == old @stretches.size
+  claim if succeeds {
+    every index, stretch in old @stretches {
+      @stretches[index].team == if index == number - 1 { team } else { stretch.team }
+    }
+  }
 
   // Exactly that time moves across, in the end where it was spent.
   claim if succeeds {
@@ -381,4 +424,44 @@ pub fn Game.move_stretch(edit self, number: Int, team: Team) {
   if not (1 <= number <= @stretches.size) { fail Refusal.no_such_stretch }
   if @stretches[number - 1].team == team { fail Refusal.already_charged }
   @stretches[number - 1].team = team
+}
+
+// ## Rules about two calls
+// Nothing calls these. They're here to be proved.
+
+// It makes no difference how often a game is brought up to date. So what a scoreboard was shown is
+// what the next command starts from, and a refused command loses no time.
+pub fn time_adds_up(game: Game, sooner: Millis, later: Millis) -> Bool {
+  require game.now <= sooner <= later
+  claim result
+
+  var in_steps = copy game, at_once = copy game
+  in_steps.advance_to(sooner)
+  in_steps.advance_to(later)
+  at_once.advance_to(later)
+  in_steps == at_once
+}
+
+// A mistaken correction does no lasting harm.
+pub fn moving_back_undoes_a_move(game: Game, number: Int, team: Team) -> Bool {
+  claim result
+
+  var changed = copy game
+  changed.move_stretch(number, team) catch _ { return true }
+  changed.move_stretch(number, game.stretches[number - 1].team) catch _ { return false }
+  changed == game
+}
+
+// Nor does a mistaken `end`, or a `tie` after it. They only leave the clocks at rest.
+pub fn reopening_undoes_an_end(game: Game, is_tied: Bool) -> Bool {
+  claim result
+
+  var changed = copy game
+  changed.finish_end() catch _ { return true }
+  if is_tied {
+    changed.tie() catch _ { return true }
+  }
+
+  changed.reopen_end() catch _ { return false }
+  changed == Game { ..game, phase: :stone }
 }
