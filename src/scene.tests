@@ -1,0 +1,54 @@
+// Helpers for the tests that run the real main on a simulated network and clock.
+import server/scenarios { write_bytes_until }
+import ./main
+
+pub const token = "a-token-for-the-tests"
+
+pub const new_game =
+  "new ends=2 time=10:00 extra_time=2:00 timeouts=2 extra_timeouts=1 timeout_length=1:00"
+
+pub fn with_flags(flags: List<Text>, scenario: fn()) {
+  settings: List<Text> = ["OPERATORS=ann:{token}", "--listen", "127.0.0.1:8090"]
+  scenarios.run(main.main, settings: (settings + flags).map(setting => setting[..]), () => {
+    log_in("operator")
+    scenario()
+  })
+}
+
+pub fn with_server(scenario: fn()) { with_flags([], scenario) }
+
+pub fn with_manual_clock(scenario: fn()) { with_flags(["--manual-clock"], scenario) }
+
+pub fn log_in(connection: Str) { expect send(connection, "login {token}") == "ok" }
+
+// Sends a line on the named connection, which stays open, and returns the reply.
+pub fn send(connection: Str, line: Str) -> Text {
+  reply = write_bytes_until(connection, "{line}\n", 1s, so_far => so_far.bytes().ends_with("\n"))
+  reply.bytes().utf8_lossy().trim_end()
+}
+
+pub fn operator(line: Str) -> Text { send("operator", line) }
+
+// Sends lines that all have to succeed, and returns the last reply.
+pub fn play(lines: [Str]) -> Text {
+  var reply = ""
+  for line in lines {
+    reply = operator(line)
+    expect reply.starts_with("ok")
+  }
+
+  reply
+}
+
+pub fn status() -> Text { send("scoreboard", "status") }
+
+// Picks some fields out of a reply, in the order asked for.
+pub fn pick(reply: Str, names: Str) -> Text {
+  values = names.words().map(name => {
+    field = reply.words().first_where(word => word.starts_with("{name}="))
+      else panic("no {name} in {reply}")
+    "{field.trim_prefix("{name}=")}"
+  })
+
+  values.join(" ")
+}
