@@ -7,7 +7,7 @@ import server/config
 import server/listener
 import ./protocol { Command }
 import ./refusal { Refusal }
-import ./state { Shared, State }
+import ./state { Shared, State, real_time }
 
 const max_line_size = 1_024
 
@@ -53,11 +53,12 @@ fn respond(
   operators: config.Tokens,
 ) -> Text {
   match protocol.parse(line) {
-    :status => shared_state.read(Shared, state => protocol.status_line(state.current_game()))
+    :status =>
+      shared_state.read(Shared, state => protocol.status_line(state.current_game(real_time())))
     :log => {
       // This is the one reply that can be large, so strangers can't ask for it.
       if role is not :operator { fail Refusal.not_operator }
-      shared_state.read(Shared, state => protocol.log_lines(state.current_game()))
+      shared_state.read(Shared, state => protocol.log_lines(state.current_game(real_time())))
     }
     :login(token) => {
       log_in(edit connection, token, operators)
@@ -85,23 +86,8 @@ fn log_in(edit connection: listener.Connection, token: Str, operators: config.To
 
 // Returns the reply, which is made in the same change so that it shows just this command's effect.
 fn run(edit state: State, command: Command) -> Text {
-  match command {
-    :new(rules) => state.start_game(rules)
-    :clear => {
-      state.clear_game()
-      return "ok"
-    }
-    :advance(time) => state.advance_manual_clock(time)
-    :think(team) => state.game_to_edit().think(team)
-    :throw => state.game_to_edit().throw()
-    :timeout(team) => state.game_to_edit().call_timeout(team)
-    :end => state.game_to_edit().finish_end()
-    :tie => state.game_to_edit().tie()
-    :reopen => state.game_to_edit().reopen_end()
-    :move(stretch, team) => state.game_to_edit().move_stretch(stretch, team)
-  }
-
-  protocol.status_line(state.current_game())
+  state.run(command, real_time())
+  if state.game is some(game) { protocol.status_line(game) } else { "ok" }
 }
 
 // The listener calls this whenever a connection ends, unless handle_connection returned normally.
