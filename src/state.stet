@@ -1,8 +1,8 @@
 // The state that all connections share. A change runs on a draft, one at a time, so a command
 // that's refused leaves the state as it was.
 import shared_state { SharedState, Visitor }
-import ./game { Game }
-import ./millis { Millis }
+import ./game { Game, Team }
+import ./millis { Millis, max_millis }
 import ./protocol { Command }
 import ./refusal { Refusal }
 
@@ -12,6 +12,14 @@ pub type State {
   pub readonly game: Game? = none,
   manual_time: Millis?,  // If this is set, it stands in for the real clock.
 }
+  // A manual clock is never behind the game.
+  claim if @manual_time is some(time) and @game is some(game) { game.now <= time }
+
+  // A refused command changes nothing, and no command swaps one kind of clock for the other.
+  claim every pub method {
+    if fails { identical(self, old self) }
+  }
+  claim every pub method { (@manual_time is none) == (old @manual_time is none) }
 
 // There are no tables. A game is small enough to copy for each change.
 fn State.visit_tables(edit self, edit _visitor: Visitor) {}
@@ -23,12 +31,51 @@ pub fn new(has_manual_clock: Bool) -> SharedState<State> {
 
 // The monotonic clock isn't moved when someone sets the machine's date. It's read inside each
 // change, so commands get their times in the order that they take effect.
-pub fn real_time() -> Millis { Clock.monotonic_micros() / 1_000 }
+pub fn real_time() -> Millis {
+  claim last Clock.monotonic_micros returned micros and result == micros / 1_000
 
-fn State.now(self, real_time: Millis) -> Millis { @manual_time else real_time }
+  Clock.monotonic_micros() / 1_000
+}
+
+fn State.now(self, real_time: Millis) -> Millis {
+  claim if @manual_time is some(time) { result == time } else { result == real_time }
+
+  @manual_time else real_time
+}
+
+// For claims: the game once time has passed, with no command.
+spec fn after_waiting(game: Game, now: Millis) -> Game {
+  require now >= game.now
+
+  var after = game
+  after.advance_to(now)
+  after
+}
+
+// For claims: what the game's own rule for a command makes of it.
+spec fn after_rule(game: Game, command: Command) -> Game fails Refusal {
+  var after = game
+  match command {
+    :think(team) => after.think(team)
+    :throw => after.throw()
+    :timeout(team) => after.call_timeout(team)
+    :end => after.finish_end()
+    :tie => after.tie()
+    :reopen => after.reopen_end()
+    :move(number, team) => after.move_stretch(number, team)
+    :new(_) | :clear | :advance(_) => {}
+  }
+
+  after
+}
 
 // Returns a copy of the game as it stands at this instant.
-pub fn State.current_game(self, real_time: Millis) -> Game { @game_at(@now(real_time)) }
+pub fn State.current_game(self, real_time: Millis) -> Game {
+  claim if @game is none { fails :no_game } else { succeeds }
+  claim if succeeds and @game is some(game) { result == after_waiting(game, @now(real_time)) }
+
+  @game_at(@now(real_time))
+}
 
 fn State.game_at(self, now: Millis) -> Game {
   var game = @game else fail Refusal.no_game
@@ -38,6 +85,55 @@ fn State.game_at(self, now: Millis) -> Game {
 
 // Carries out a command, once the time that has passed has been charged.
 pub fn State.run(edit self, command: Command, real_time: Millis) {
+  spec before = old self
+  spec time = before.now(real_time)
+
+  claim if command is :clear { succeeds and @game is none }
+  claim if command is :new(rules) {
+    if before.game is none { succeeds and @game == Game(rules, time) } else { fails :game_exists }
+  }
+
+  // Only `advance` moves a manual clock.
+  claim if command is not :advance(_) { @manual_time == before.manual_time }
+  claim if command is :advance(by) {
+    succeeds
+      == (before.manual_time is not none and before.game is not none and time + by <= max_millis)
+  }
+
+  claim if command is :advance(by) and succeeds and before.game is some(game) {
+    @manual_time == time + by and @game == after_waiting(game, time + by)
+  }
+
+  // Each of the others is judged by its own rule, on the game as it stands at this instant.
+  claim if command is not (:new(_) | :clear | :advance(_)) {
+    if before.game is some(game) {
+      if after_rule(after_waiting(game, time), command) returns after {
+        succeeds and @game == after
+      } else {
+        fails
+      }
+    } else {
+      fails :no_game
+    }
+  }
+
+  // Only `clear` loses a game, its allowances or any of its stretches.
+  claim if command is not :clear and before.game is some(was) {
+    @game is some(game) and game.rules == was.rules and game.keeps_stretches_of(was)
+  }
+
+  // Short of a correction, a team is charged just for its thinking up to this instant. So the time
+  // before a command never goes to the team whose clock it starts.
+  claim if succeeds
+      and command is not :move(_, _)
+      and before.game is some(was)
+      and @game is some(game) {
+    game.now == @now(real_time) and every team: Team, first: Int, last: Int {
+      game.charged(team, first, last) - was.charged(team, first, last)
+        == if first <= was.end <= last { was.thinks_for(team, game.now) } else { 0 }
+    }
+  }
+
   now = @now(real_time)
   match command {
     :new(rules) => {
@@ -45,24 +141,24 @@ pub fn State.run(edit self, command: Command, real_time: Millis) {
       @game = Game(rules, now)
     }
     :clear => @game = none
-    :advance(time) => {
+    :advance(by) => {
       if @manual_time is none { fail Refusal.real_clock }
-      later = Millis.of(now + time) else fail Refusal.bad_arguments
+      later = Millis.of(now + by) else fail Refusal.bad_arguments
       @game = @game_at(later)
       @manual_time = later
     }
-    :think(team) => @edit_game(now, game => game.think(team))
-    :throw => @edit_game(now, game => game.throw())
-    :timeout(team) => @edit_game(now, game => game.call_timeout(team))
-    :end => @edit_game(now, game => game.finish_end())
-    :tie => @edit_game(now, game => game.tie())
-    :reopen => @edit_game(now, game => game.reopen_end())
-    :move(stretch, team) => @edit_game(now, game => game.move_stretch(stretch, team))
+    :think(team) => @game = @edited_game(now, game => game.think(team))
+    :throw => @game = @edited_game(now, game => game.throw())
+    :timeout(team) => @game = @edited_game(now, game => game.call_timeout(team))
+    :end => @game = @edited_game(now, game => game.finish_end())
+    :tie => @game = @edited_game(now, game => game.tie())
+    :reopen => @game = @edited_game(now, game => game.reopen_end())
+    :move(stretch, team) => @game = @edited_game(now, game => game.move_stretch(stretch, team))
   }
 }
 
-fn State.edit_game(edit self, now: Millis, change: fn(edit Game) fails Refusal) {
+fn State.edited_game(self, now: Millis, change: fn(edit Game) fails Refusal) -> Game {
   var game = @game_at(now)
   change(edit game)
-  @game = game
+  game
 }
