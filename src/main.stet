@@ -3,15 +3,31 @@
 // Keeps two curling teams' thinking time. README.md describes the protocol.
 import cli
 import net
+import shared_state
 import tasks
 import server/config
 import server/listener
-import ./state { Shared }
+import ./state { Shared, State }
 import ./talk
 
 data Options is cli.Cli {
   listen: net.Address,  // where the operator and the scoreboards connect
   manual_clock: Bool,   // for tests: time stands still until the operator sends `advance`
+}
+
+// The only way to change the state is by a line on a connection, so the claims in talk.stet cover
+// every change.
+claim never uses Shared except [talk.respond]
+claim never uses talk.respond except [talk.handle_connection]
+
+// The clock is read while the state is held, so nobody acts on a time from before another's
+// command.
+claim before State.run(_, _, time) inside shared_state.change {
+  last state.real_time returned reading and time == reading
+}
+
+claim before State.current_game(_, time) inside shared_state.read {
+  last state.real_time returned reading and time == reading
 }
 
 // The exit code is 2 for a bad option or setting, and 1 for any other failure.

@@ -25,6 +25,9 @@ pub fn handle_connection(edit connection: listener.Connection, operators: config
   // The state is never changed for a connection that hasn't shown an operator's token.
   claim before shared_state.change { auth_throttle.verify_token_text returned :valid(_) }
 
+  // Nor is such a connection sent the log.
+  claim before protocol.log_lines { auth_throttle.verify_token_text returned :valid(_) }
+
   var role = Role.scoreboard
   loop {
     connection.mark_idle()  // A shutdown doesn't wait for a connection that is between requests.
@@ -52,6 +55,27 @@ fn respond(
   line: [u8],
   operators: config.Tokens,
 ) -> Text {
+  // What's carried out is the command on this line, for an operator.
+  claim before run(_, command) {
+    old role is :operator
+      and last protocol.parse(line) returned :command(asked)
+      and asked == command
+  }
+
+  // An operator's command always gets as far as the state.
+  claim if old role is :operator and protocol.parse(line) returns :command(_) {
+    shared_state.change called
+  }
+
+  // A login gets one of three fixed replies, so none can name a token or an operator.
+  claim if protocol.parse(line) returns :login(_) {
+    if succeeds { result == "ok" } else { fails :bad_token | :try_later }
+  }
+
+  // A line makes at most one change, and a refused line makes none.
+  claim shared_state.change.calls.size <= 1
+  claim if fails { shared_state.change never returned _ and role == old role }
+
   match protocol.parse(line) {
     :status =>
       shared_state.read(Shared, state => protocol.status_line(state.current_game(real_time())))
@@ -86,6 +110,9 @@ fn log_in(edit connection: listener.Connection, token: Str, operators: config.To
 
 // Returns the reply, which is made in the same change so that it shows just this command's effect.
 fn run(edit state: State, command: Command) -> Text {
+  claim State.run.calls.size == 1
+  claim before State.run(_, given, _) { given == command }
+
   state.run(command, real_time())
   if state.game is some(game) { protocol.status_line(game) } else { "ok" }
 }
