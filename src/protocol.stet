@@ -18,7 +18,33 @@ pub type Command =
   | reopen
   | move(stretch: Int, team: Team)
 
+// For claims: these words are a way to ask for that request. Times and settings are left to tests.
+spec fn asks_for(words: [Str], request: Request) -> Bool {
+  match request {
+    :status => words is ["status"]
+    :log => words is ["log"]
+    :login(token) => words is ["login", word] and word == token
+    :command(:new(_)) => words is ["new", ..]
+    :command(:clear) => words is ["clear"]
+    :command(:advance(_)) => words is ["advance", _]
+    :command(:think(team)) => words is ["think", name] and name == team.name
+    :command(:throw) => words is ["throw"]
+    :command(:timeout(team)) => words is ["timeout", name] and name == team.name
+    :command(:end) => words is ["end"]
+    :command(:tie) => words is ["tie"]
+    :command(:reopen) => words is ["reopen"]
+    :command(:move(number, team)) => {
+      words is ["move", digits, name] and digits.parse_digits(10) == number and name == team.name
+    }
+  }
+}
+
 pub fn parse(line: [u8]) -> Request {
+  // No line is taken for a request that it doesn't spell.
+  claim if succeeds {
+    line.utf8() is some(text) and asks_for(text.words().list(), result)
+  }
+
   words = (line.utf8() else fail Refusal.unknown_command).words().list()
   name = words.first() else fail Refusal.unknown_command
   arguments = words[1..]

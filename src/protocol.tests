@@ -33,3 +33,10 @@ expect parse([0xff]) fails :unknown_command
 test "no line makes the parser panic" (line: List<u8>) {
   _ = parse(line) catch _ { return }
 }
+
+test "any settings are read as they were written" (rules: Rules) {
+  line = "new ends={rules.ends} time={millis.format(rules.time)}"
+    + " extra_time={millis.format(rules.extra_time)} timeouts={rules.timeouts}"
+    + " extra_timeouts={rules.extra_timeouts} timeout_length={millis.format(rules.timeout_length)}"
+  expect parse(line) == :command(:new(rules))
+}
