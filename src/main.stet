@@ -31,14 +31,17 @@ claim before State.current_game(_, time) inside shared_state.read {
 }
 
 // The exit code is 2 for a bad option or setting, and 1 for any other failure.
-fn main() {
+fn main() { serve(talk.options) }
+
+// A test can pass options with room for just a few connections.
+pub fn serve(listener_options: listener.Options) {
   Options { listen: address, manual_clock } = cli.read<Options>("thinking-time")
   operators = config.tokens_from_env("OPERATORS")
   with Shared = state.new(has_manual_clock: manual_clock) {
     has_listened = listener.serve(
       address.host,
       address.port,
-      talk.options,
+      listener_options,
       port => Console.line("listening on {address.line_with_port(port)}"),
       connection => talk.handle_connection(edit connection, operators),
       talk.send_goodbye,

@@ -1,14 +1,17 @@
 // Helpers for the tests that run the real main on a simulated network and clock.
+import server/listener
 import server/scenarios { write_bytes_until }
 import ./main
+import ./talk
 
 pub const token = "a-token-for-the-tests"
 
 pub const new_game =
   "new ends=2 time=10:00 extra_time=2:00 timeouts=2 extra_timeouts=1 timeout_length=1:00"
 
+const settings: List<Text> = ["OPERATORS=ann:{token}", "--listen", "127.0.0.1:8090"]
+
 pub fn with_flags(flags: List<Text>, scenario: fn()) {
-  settings: List<Text> = ["OPERATORS=ann:{token}", "--listen", "127.0.0.1:8090"]
   scenarios.run(main.main, settings: (settings + flags).map(setting => setting[..]), () => {
     log_in("operator")
     scenario()
@@ -18,6 +21,22 @@ pub fn with_flags(flags: List<Text>, scenario: fn()) {
 pub fn with_server(scenario: fn()) { with_flags([], scenario) }
 
 pub fn with_manual_clock(scenario: fn()) { with_flags(["--manual-clock"], scenario) }
+
+// The operator takes one of the places.
+pub fn with_places(places: Int, scenario: fn()) {
+  options = listener.Options { ..talk.options, max_connections: places }
+  scenarios.run(
+    () => {
+      main.serve(options) catch _ { return 1 }
+      0
+    },
+    settings: settings.map(setting => setting[..]),
+    () => {
+      log_in("operator")
+      scenario()
+    },
+  )
+}
 
 pub fn log_in(connection: Str) { expect send(connection, "login {token}") == "ok" }
 

@@ -4,6 +4,7 @@ import concurrent.futures
 import contextlib
 import os
 import random
+import resource
 import secrets
 import socket
 import subprocess
@@ -15,9 +16,15 @@ NEW_GAME = "new ends=8 time=30:00 extra_time=4:30 timeouts=1 extra_timeouts=1 ti
 
 
 @contextlib.contextmanager
-def server(*flags):
+def server(*flags, max_files=None):
+    def limit_files():
+        if max_files:
+            resource.setrlimit(resource.RLIMIT_NOFILE, (max_files, max_files))
+
     command = [os.environ["PROGRAM"], "--listen", f"127.0.0.1:{PORT}", *flags]
-    process = subprocess.Popen(command, stdout=subprocess.PIPE, env={"OPERATORS": f"ann:{TOKEN}"})
+    process = subprocess.Popen(
+        command, stdout=subprocess.PIPE, env={"OPERATORS": f"ann:{TOKEN}"}, preexec_fn=limit_files
+    )
     try:
         assert process.stdout.readline().startswith(b"listening on")
         yield
@@ -56,6 +63,26 @@ def many_scoreboards():
         game = log_in().ok(NEW_GAME)
         for scoreboard in [Client() for _ in range(200)]:
             assert scoreboard.ok("status") == game
+
+
+def full_server():
+    """The server works out how many places it has from its limit on open files."""
+    with server(max_files=128):
+        operator, scoreboards = log_in(), []
+        for _ in range(128):
+            client = Client()
+            reply = client.send("status")
+            if reply != "error no_game":
+                break
+            scoreboards.append(client)
+        assert reply == "error server_full" and len(scoreboards) >= 32, (reply, len(scoreboards))
+
+        # Everyone is now idle, the operator for longest, and only the scoreboards give way.
+        time.sleep(6)
+        newcomers = [log_in() for _ in scoreboards]
+        assert all(scoreboard.read_line() == "" for scoreboard in scoreboards)
+        assert Client().send("status") == "error server_full"
+        assert operator.ok(NEW_GAME) == newcomers[0].ok("status")
 
 
 def millis(text):
@@ -129,5 +156,6 @@ def largest_game():
 
 
 many_scoreboards()
+full_server()
 operators_who_disagree()
 largest_game()
