@@ -1,0 +1,109 @@
+// What a stranger can learn about the operators' tokens, and how fast they can guess.
+import fake_net
+import net
+import server/scenarios { Checkpoint, wait, write_bytes }
+import ./main
+import ./scene { log_in, new_game, operator, send, status, token, with_server }
+
+with scenarios
+
+// The simulated network's odd addresses are public.
+const public_address = fake_net.nth_address(1)
+const private_address = fake_net.nth_address(2)
+const other_public_address = fake_net.nth_address(3)
+
+// Sends lines on a new connection from that address, and returns all that comes back.
+fn send_from(address: Str, lines: Str) -> Text {
+  fake_net.at(address)
+  connection = net.connect("127.0.0.1", 8090)
+  connection.add(lines)
+  Net.shutdown(connection)
+  var replies = List<u8>()
+  while connection.next() is some(bytes) { replies.extend(bytes) }
+  replies.utf8_lossy()
+}
+
+// The `clear` is answered only if the login leaves the connection open.
+fn guess(address: Str, word: Str) -> Text { send_from(address, "login {word}\nclear\n") }
+
+test "a public address that keeps guessing has to wait, and that locks no operator out" {
+  with_server(() => {
+    before = operator(new_game)
+    for _ in 0..30 { expect guess(public_address, "guess") == "error bad_token\n" }
+    expect guess(public_address, "guess") == "error try_later\n"
+    expect guess(other_public_address, "guess") == "error bad_token\n"
+    expect status() == before
+
+    expect guess(public_address, token) == "ok\nok\n"
+    wait(2s)
+    expect guess(public_address, "guess") == "error bad_token\n"
+    expect guess(public_address, "guess") == "error try_later\n"
+  })
+}
+
+test "guesses aren't limited on a private network, or if they have 16 bytes" {
+  (address, word) = each((private_address, "guess"), (public_address, "sixteen-byte-try"))
+  with_server(() => {
+    for _ in 0..40 { expect guess(address, word) == "error bad_token\n" }
+  })
+}
+
+test "a login lasts for its own connection alone, and a failed one ends that too" {
+  with_server(() => {
+    expect send("stranger", "login {token} again") == "error bad_arguments"
+    expect send("stranger", new_game) == "error not_operator"
+
+    reply = write_bytes("operator", "login guess\n{new_game}\n", 1s)
+    expect reply.bytes() == "error bad_token\n" and reply.is_closed()
+    expect operator(new_game) == "error not_operator"
+  })
+}
+
+// All that a stranger is sent, on a server with these operators, one of whom has `own_token`.
+fn strangers_view(operators: Str, own_token: Str) -> Text {
+  var seen = ""
+  scenarios.run(
+    main.main,
+    settings: ["OPERATORS={operators}", "--listen", "127.0.0.1:8090"],
+    () => {
+      lines: List<Text> = [
+        "status",
+        "log",
+        "clear",
+        "hello",
+        "login",
+        "login ann",
+        "login ann:{token}",
+        "login {token[1..]}",
+        "login {token[..token.size - 1]}",
+        "login {token}x",
+        "login {token.upper_ascii()}",
+        "login {token} again",
+        token,
+      ]
+      for step in ["login {own_token}", new_game] {
+        expect operator(step).starts_with("ok")
+        for line in lines { seen.add(send_from(public_address, "{line}\nstatus\n")) }
+      }
+    },
+  )
+
+  seen
+}
+
+test "nothing that a stranger is sent depends on who the operators are, or on their tokens" {
+  expect strangers_view("ann:{token}", token)
+    == strangers_view("bo:quite-another-secret-word,cy:and-yet-another-one", "and-yet-another-one")
+}
+
+test "a token is never logged, even if it's mistyped" {
+  with_server(() => {
+    log_in("relief operator")
+    for line in ["login {token}x", "login {token} again", "logni {token}"] {
+      expect send_from(public_address, "{line}\n").starts_with("error")
+    }
+
+    expect Checkpoint {}.was_logged("operator ann logged in")
+    expect Checkpoint {}.places_reached(token) == []
+  })
+}
