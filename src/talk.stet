@@ -56,15 +56,15 @@ fn respond(
   operators: config.Tokens,
 ) -> Text {
   // What's carried out is the command on this line, for an operator.
-  claim before run(_, command) {
+  claim before State.run(_, command, _) {
     old role is :operator
       and last protocol.parse(line) returned :command(asked)
       and asked == command
   }
 
-  // An operator's command always gets as far as the state.
+  // An operator's command always gets as far as the state, which decides whether it's accepted.
   claim if old role is :operator and protocol.parse(line) returns :command(_) {
-    shared_state.change called
+    shared_state.change called and succeeds == (shared_state.change returned _)
   }
 
   // A login gets one of three fixed replies, so none can name a token or an operator.
@@ -91,7 +91,12 @@ fn respond(
     }
     :command(command) => {
       if role is not :operator { fail Refusal.not_operator }
-      shared_state.change(Shared, (state, _) => run(edit state, command))
+      shared_state.change(Shared, (state, _) => {
+        claim State.run.calls.size == 1
+        claim succeeds == (State.run returned _)
+
+        run(edit state, command)
+      })
     }
   }
 }
@@ -110,9 +115,6 @@ fn log_in(edit connection: listener.Connection, token: Str, operators: config.To
 
 // Returns the reply, which is made in the same change so that it shows just this command's effect.
 fn run(edit state: State, command: Command) -> Text {
-  claim State.run.calls.size == 1
-  claim before State.run(_, given, _) { given == command }
-
   state.run(command, real_time())
   if state.game is some(game) { protocol.status_line(game) } else { "ok" }
 }
