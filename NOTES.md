@@ -6,6 +6,7 @@ SPEC.md leaves these open. Each says what the server does for now.
 - **Who knows that the game is tied?** The operator, who says so after the last end. The server keeps no score.
 - **What are the timeout limits?** How many a team has in regular play, how many in each extra end, and how long one lasts. When that time is up, the clock that it stopped starts again by itself.
 - **Must a game survive a restart?** It doesn't. The server holds one game, in memory.
+- **Should wrong tokens be limited on the rink's own network?** They aren't, so a token has to be long and random, like the one in README.md.
 
 ## Rules that must always hold
 1. The two clocks never run together, whatever arrives from however many connections.
@@ -28,4 +29,6 @@ SPEC.md leaves these open. Each says what the server does for now.
 - A command takes effect when the server reads it, to the millisecond. Setting the machine's date moves no clock.
 - A game has room for 100 ends, counting extra ones, and 5,000 stretches. Past those, `tie`, `think` and `timeout` get `error game_full`.
 - A connection is closed after a failed login, a line of over 1,024 bytes (`error line_too_long`), or an unknown command from a client that hasn't logged in.
+- A line that isn't finished within 30 seconds isn't run, and closes the connection, even an operator's.
+- A public address may try 30 wrong tokens, and then one every two seconds. Any more get `error try_later`. A token of 16 bytes or more is always checked, so others' guesses don't lock out an operator who has one.
 - A client that hasn't logged in is disconnected after a minute's silence, or after five seconds' if the server is full and another needs its place. An operator may stay silent for any time. A client that finds no place gets `error server_full`.

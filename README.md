@@ -58,14 +58,32 @@ A refusal is `error` and one of the words in [src/refusal.stet](src/refusal.stet
 | `out` | Who has used up any allowance in this game: `none`, `red`, `yellow` or `both` |
 
 ## What's proved
-These are about the game in src/game.stet, whose fields no other module can write.
-- When time passes, at most one team is charged, and it's charged exactly the time that it spent thinking. Together the teams are never charged more than has passed.
-- Nobody is charged while a stone moves, in a timeout or between ends. No command but a correction changes what a team has been charged.
-- A correction is accepted for any stretch that's charged to the other team, and moves exactly its time, in the end where it was spent.
-- A correction to regular play leaves the time left in every extra end untouched, and each extra end starts with its whole allowance.
+**The game** (src/game.stet, whose fields no other module can write):
+- When time passes, at most one team is charged, and it's charged exactly the time that it spent thinking. Together the teams are never charged more than has passed. It makes no difference how often the clocks are brought up to date.
+- Nobody is charged while a stone moves, in a timeout or between ends. Within a game, only passing time and a correction change what a team has been charged.
+- A stretch keeps its number and its end, and once its clock has stopped, its length. Only a correction that names it changes its team.
+- A correction is accepted for any stretch that's charged to the other team, and moves exactly its time, in the end where it was spent. Moving it straight back restores the game.
+- A correction to regular play leaves the time left in every extra end untouched, and each extra end starts with all its time and timeouts.
 - A team is out exactly when its stretches, as corrected, add up to an allowance or more.
-- No team gets more timeouts, or longer ones, than the operator allowed.
+- No team gets more timeouts, or longer ones, than the operator allowed. Each costs the team that called it one, which stays spent for the rest of the game. A timeout can be cut short, but never lengthened or resumed.
+- A game's allowances never change, and only `end`, `tie` and `reopen` change which end it's in.
+- `reopen` is accepted exactly when an end has been finished and no clock has started since. It goes back to that end, with the clocks at rest and nothing else changed.
 
-It's also proved, in src/talk.stet, that a connection changes nothing until it has shown an operator's token.
+**From a line to the game** (src/protocol.stet, src/talk.stet, src/state.stet and src/main.stet):
+- A line is only taken for the request, the team and the stretch that its words name.
+- A connection changes nothing, and isn't sent the log, until it has shown an operator's token. Nothing but a line on a connection reaches the state.
+- An operator's command, once it's been understood, goes to its own rule, and is accepted exactly when that rule accepts it. Only `clear` loses a game.
+- The clock is read while the state is held. The time up to that reading is charged first, and the command takes effect at that instant. Only `advance` moves a manual clock.
+- A line makes at most one change, and a refused line makes none.
 
-The rest is only tested. That includes reading requests and writing replies, that each command reaches the right rule with the right time, that commands from several connections take effect one at a time, and that a refused one changes nothing. The tests run the server on simulated time, compare the game with a tick-by-tick model, and drive the built program with 16 operators at once and through the largest game. That time never goes backward is checked on every call.
+**Where the proofs stop.** They say nothing of a call that panics. They trust Stet's libraries to split the input into lines, to judge a token, and to commit changes whole and one at a time. That the real clock never goes back past a game's last command is checked on every call.
+
+## What's only tested
+| What | Where |
+|-|-|
+| That a well-formed line is understood, and that its times and settings are read correctly | src/protocol.tests, src/millis.tests, src/session.tests |
+| What each reply says, including which refusal it names. Generated lines go to the whole server, on both kinds of clock, and each reply has to match a tick-by-tick model's, byte for byte | src/session.tests. src/model.tests compares that model with the game alone |
+| That commands from several connections take effect one at a time | src/main.tests, and test/run.py with 16 operators |
+| A full server, who gives way, silent clients, and unfinished or long lines | src/connections.tests, src/main.tests, test/run.py |
+| The limit on wrong tokens, and that neither a stranger's replies nor the server's log gives a token away. How long a reply takes isn't compared | src/login.tests |
+| The largest game, on the built program | test/run.py |
