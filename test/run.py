@@ -16,15 +16,14 @@ NEW_GAME = "new ends=8 time=30:00 extra_time=4:30 timeouts=1 extra_timeouts=1 ti
 
 
 @contextlib.contextmanager
-def server(*flags, max_files=None):
+def server(*flags, max_files=None, **settings):
     def limit_files():
         if max_files:
             resource.setrlimit(resource.RLIMIT_NOFILE, (max_files, max_files))
 
     command = [os.environ["PROGRAM"], "--listen", f"127.0.0.1:{PORT}", *flags]
-    process = subprocess.Popen(
-        command, stdout=subprocess.PIPE, env={"OPERATORS": f"ann:{TOKEN}"}, preexec_fn=limit_files
-    )
+    env = {"OPERATORS": f"ann:{TOKEN}", **settings}
+    process = subprocess.Popen(command, stdout=subprocess.PIPE, env=env, preexec_fn=limit_files)
     try:
         assert process.stdout.readline().startswith(b"listening on")
         yield
@@ -127,6 +126,61 @@ def operators_who_disagree():
             assert used[team] == sum(millis(row["length"]) for row in log if row["team"] == team)
 
 
+def play_a_game(operator):
+    """Leaves the clocks at rest after 160 stretches, as late in a real game."""
+    operator.ok(NEW_GAME)
+    for team in ["red", "yellow"] * 80:
+        operator.ok(f"think {team}")
+    return operator.ok("throw")
+
+
+@contextlib.contextmanager
+def connect_strangers(count):
+    """Each has had one reply. Their windows are small, so the rest back up in the server."""
+    strangers = [socket.socket() for _ in range(count)]
+    for stranger in strangers:
+        stranger.settimeout(30)
+        stranger.setsockopt(socket.SOL_SOCKET, socket.SO_RCVBUF, 2_048)
+        stranger.setsockopt(socket.IPPROTO_TCP, socket.TCP_MAXSEG, 536)
+        stranger.connect(("127.0.0.1", PORT))
+        stranger.sendall(b"status\n")
+        assert stranger.recv(1_024).startswith(b"ok ")
+    yield strangers
+    for stranger in strangers:
+        stranger.close()
+
+
+def throw_during_a_flood():
+    """The clock has to stop when the operator says, however many lines strangers have sent."""
+    with server():
+        operator = log_in()
+        before = play_a_game(operator)
+        with connect_strangers(3_000) as strangers:
+            think_sent = time.monotonic()
+            operator.ok("think red")
+            for stranger in strangers:
+                stranger.sendall(b"status\n" * 1_000)
+            thought = (time.monotonic() - think_sent) * 1000
+            charged = millis(before["red"]) - millis(operator.ok("throw")["red"])
+
+        # The second allows for a slow machine.
+        assert charged < thought + 1_000, f"red thought for {thought:.0f} ms, and paid {charged}"
+
+
+def strangers_who_never_read():
+    """As many as the server has places for mustn't use up its memory, and get anyone cut off."""
+    with server(STET_MEMORY="16M"):
+        operator = log_in()
+        play_a_game(operator)
+        with connect_strangers(350) as strangers:
+            for stranger in strangers:
+                stranger.sendall(b"status\n" * 3_000)
+                operator.ok("think red")
+                time.sleep(0.005)
+                operator.ok("throw")
+            assert not any(s.getsockopt(socket.SOL_SOCKET, socket.SO_ERROR) for s in strangers)
+
+
 def largest_game():
     """Plays 5,000 stretches in 100 ends, of which 92 are extra."""
     with server("--manual-clock"):
@@ -155,7 +209,11 @@ def largest_game():
         print(f"a status of the largest game takes {(time.monotonic() - started) * 5:.2f} ms")
 
 
+_, most_files = resource.getrlimit(resource.RLIMIT_NOFILE)
+resource.setrlimit(resource.RLIMIT_NOFILE, (most_files, most_files))
 many_scoreboards()
 full_server()
 operators_who_disagree()
+throw_during_a_flood()
+strangers_who_never_read()
 largest_game()
