@@ -1,5 +1,6 @@
 // Handles one connection: it reads each line, carries it out, and sends the reply.
 import net
+import rate_limit
 import shared_state
 import tasks
 import server/auth_throttle
@@ -27,6 +28,13 @@ pub fn handle_connection(edit connection: listener.Connection, operators: config
 
   // Nor is such a connection sent the log.
   claim before protocol.log_lines { auth_throttle.verify_token_text returned :valid(_) }
+
+  // However its lines arrive, it has to wait for a turn between one and the next. So it can't keep
+  // the server busy while an operator's command is waiting to be read.
+  claim before respond {
+    auth_throttle.verify_token_text returned :valid(_)
+      or respond.calls.size == rate_limit.wait_for_turn.calls.size
+  }
 
   var role = Role.scoreboard
   loop {
