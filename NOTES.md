@@ -32,3 +32,4 @@ SPEC.md leaves these open. Each says what the server does for now.
 - A line that isn't finished within 30 seconds isn't run, and closes the connection, even an operator's.
 - A public address may try 30 wrong tokens, and then one every two seconds. Any more get `error try_later`. A token of 16 bytes or more is always checked, so others' guesses don't lock out an operator who has one.
 - A client that hasn't logged in is disconnected after a minute's silence, or after five seconds' if the server is full and another needs its place. An operator may stay silent for any time. A client that finds no place gets `error server_full`.
+- Clients that haven't logged in share 10,000 replies a second, and past that they wait their turns. An operator's lines, and the first on any connection, never wait.

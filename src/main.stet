@@ -37,7 +37,7 @@ fn main() { serve(talk.options) }
 pub fn serve(listener_options: listener.Options) {
   Options { listen: address, manual_clock } = cli.read<Options>("thinking-time")
   operators = config.tokens_from_env("OPERATORS")
-  with Shared = state.new(has_manual_clock: manual_clock) {
+  with Shared = state.new(has_manual_clock: manual_clock), talk.Turns = talk.new_turns() {
     has_listened = listener.serve(
       address.host,
       address.port,

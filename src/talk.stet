@@ -14,10 +14,18 @@ const max_line_size = 1_024
 
 pub const options: listener.Options = listener.Options {
   files_per_connection: 0,
-  evict_when_full: :any_idle,  // Idle clients mustn't keep the operator from connecting.
+  memory_per_connection: 40 << 10,  // One with a backlog of the longest lines holds about 33 KB.
+  evict_when_full: :any_idle,       // Idle clients mustn't keep the operator from connecting.
   request_read_timeout: 30s,
   shutdown_timeout: 4s,
   limits: tasks.Limits { cpu: :per_slice(10s), memory: 8 << 20 },
+}
+
+// Connections that haven't logged in share 10,000 turns a second, in the order that they ask.
+pub shared port Turns = rate_limit.Limiter
+
+pub fn new_turns() -> rate_limit.Limiter {
+  rate_limit.Limiter.new(rate_limit.WindowLimit { n: 100, per: 10ms }, margin: 0s)
 }
 
 type Role = scoreboard | operator
@@ -38,6 +46,12 @@ pub fn handle_connection(edit connection: listener.Connection, operators: config
 
   var role = Role.scoreboard
   loop {
+    invariant if role is :operator {
+      auth_throttle.verify_token_text returned :valid(_)
+    } else {
+      respond.calls.size == rate_limit.wait_for_turn.calls.size
+    }
+
     connection.mark_idle()  // A shutdown doesn't wait for a connection that is between requests.
     line = connection.read_line(max_line_size)
     reply = respond(edit connection, edit role, line, operators) catch refusal {
@@ -46,7 +60,15 @@ pub fn handle_connection(edit connection: listener.Connection, operators: config
     }
 
     connection.send("{reply}\n")
+    if role is :scoreboard { wait_for_turn(edit connection) }
   }
+}
+
+// The wait follows the reply, so a connection's first line, which may be a login, never has one.
+fn wait_for_turn(edit connection: listener.Connection) {
+  connection.flush()  // Replies that were held back would pile up in memory.
+  connection.mark_idle()
+  rate_limit.wait_for_turn(Turns) catch _ { fail listener.EndReason.draining }
 }
 
 // A stranger who sends nonsense may be speaking another protocol. An operator has just mistyped,

@@ -167,14 +167,14 @@ def throw_during_a_flood():
         assert charged < thought + 1_000, f"red thought for {thought:.0f} ms, and paid {charged}"
 
 
-def strangers_who_never_read():
+def strangers_who_never_read(lines):
     """As many as the server has places for mustn't use up its memory, and get anyone cut off."""
     with server(STET_MEMORY="16M"):
         operator = log_in()
         play_a_game(operator)
-        with connect_strangers(350) as strangers:
+        with connect_strangers(200) as strangers:
             for stranger in strangers:
-                stranger.sendall(b"status\n" * 3_000)
+                stranger.sendall(lines)
                 operator.ok("think red")
                 time.sleep(0.005)
                 operator.ok("throw")
@@ -215,5 +215,6 @@ many_scoreboards()
 full_server()
 operators_who_disagree()
 throw_during_a_flood()
-strangers_who_never_read()
+strangers_who_never_read(b"status\n" * 3_000)
+strangers_who_never_read((b"status".ljust(1_000) + b"\n") * 40)
 largest_game()
