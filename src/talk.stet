@@ -44,6 +44,11 @@ pub fn handle_connection(edit connection: listener.Connection, operators: config
       or respond.calls.size == rate_limit.wait_for_turn.calls.size
   }
 
+  // What's answered is the line that was just read, whole.
+  claim before respond(_, _, asked, _) {
+    last listener.Connection.read_line returned received and asked == received
+  }
+
   var role = Role.scoreboard
   loop {
     invariant if role is :operator {
@@ -97,6 +102,11 @@ fn respond(
     shared_state.change called and succeeds == (shared_state.change returned _)
   }
 
+  // The token that's checked is the one on this line, whole.
+  claim before auth_throttle.verify_token_text(_, checked, _) {
+    last protocol.parse(line) returned :login(given) and checked == given
+  }
+
   // A login gets one of three fixed replies, so none can name a token or an operator.
   claim if protocol.parse(line) returns :login(_) {
     if succeeds { result == "ok" } else { fails :bad_token | :try_later }
@@ -124,6 +134,12 @@ fn respond(
       shared_state.change(Shared, (state, _) => {
         claim State.run.calls.size == 1
         claim succeeds == (State.run returned _)
+
+        // That call is all that happens to the state, so its claims describe what's committed.
+        claim before State.run(given, _, _) { identical(given, old state) }
+        claim if succeeds {
+          every State.run(left, _, _) returned _ { identical(left, state) }
+        }
 
         run(edit state, command)
       })
