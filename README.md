@@ -68,6 +68,7 @@ A refusal is `error` and one of the words in [src/refusal.stet](src/refusal.stet
 - No team gets more timeouts, or longer ones, than the operator allowed. Each costs the team that called it one, which stays spent for the rest of the game. A timeout can be cut short, but never lengthened or resumed.
 - A game's allowances never change, and only `end`, `tie` and `reopen` change which end it's in.
 - `reopen` is accepted exactly when an end has been finished and no clock has started since. It goes back to that end, with the clocks at rest and nothing else changed.
+- Its own code never panics, as long as time doesn't go backward.
 
 **From a line to the game** (src/protocol.stet, src/talk.stet, src/state.stet and src/main.stet):
 - A line is only taken for the request, the team and the stretch that its words name.

@@ -1,6 +1,8 @@
 // One game's clocks, and the rules for changing them. Nothing here reads a real clock.
 //
 // A game keeps no totals. It records each stretch of thinking, and works the clocks out from those.
+must only panic explicitly
+
 import ./millis { Millis }
 import ./refusal { Refusal }
 
