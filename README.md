@@ -8,7 +8,7 @@ A TCP server that keeps two curling teams' thinking time. An operator says what'
     export TOKEN=$(od -An -N16 -tx1 /dev/urandom | tr -d ' \n')
     OPERATORS=ann:$TOKEN tmp/main --listen 127.0.0.1:7000 --manual-clock &
 
-OPERATORS lists `name:token` pairs, separated by commas. Nothing is encrypted, so keep the server on the rink's own network. It holds one game, in memory, and a restart loses it.
+OPERATORS lists `name:token` pairs, separated by commas. A token has to be one word, with no spaces, to fit on a `login` line. Nothing is encrypted, so keep the server on the rink's own network. It holds one game, in memory, and a restart loses it.
 
 `--manual-clock` is for tests: time stands still until the operator sends `advance`. Leave it out for a real game. Here, in bash, red runs out because of a mistake, and is then cleared:
 
@@ -73,11 +73,12 @@ A refusal is `error` and one of the words in [src/refusal.stet](src/refusal.stet
 **From a line to the game** (src/protocol.stet, src/talk.stet, src/state.stet and src/main.stet):
 - A line is only taken for the request, the team and the stretch that its words name.
 - A connection changes nothing, and isn't sent the log, until it has shown an operator's token. Nothing but a line on a connection reaches the state.
+- A connection that hasn't logged in has to wait for a turn between one line and the next. How often turns come is only tested.
 - An operator's command, once it's been understood, goes to its own rule, and is accepted exactly when that rule accepts it. Only `clear` loses a game.
 - The clock is read while the state is held. The time up to that reading is charged first, and the command takes effect at that instant. Only `advance` moves a manual clock.
-- A line makes at most one change, and a refused line makes none.
+- What's saved is just what that rule made of the game. A line makes at most one change, and a refused line makes none.
 
-**Where the proofs stop.** They say nothing of a call that panics. They trust Stet's libraries to split the input into lines, to judge a token, and to commit changes whole and one at a time. That the real clock never goes back past a game's last command is checked on every call.
+**Where the proofs stop.** Outside the game's own code, they say nothing of a call that panics. They trust Stet's libraries to split the input into lines, to judge a token, and to commit changes whole and one at a time. That the real clock never goes back past a game's last command is checked on every call.
 
 ## What's only tested
 | What | Where |
@@ -86,5 +87,6 @@ A refusal is `error` and one of the words in [src/refusal.stet](src/refusal.stet
 | What each reply says, including which refusal it names. Generated lines go to the whole server, on both kinds of clock, and each reply has to match a tick-by-tick model's, byte for byte | src/session.tests. src/model.tests compares that model with the game alone |
 | That commands from several connections take effect one at a time | src/main.tests, and test/run.py with 16 operators |
 | A full server, who gives way, silent clients, and unfinished or long lines | src/connections.tests, src/main.tests, test/run.py |
+| That a flood of lines from strangers doesn't hold up an operator's command for long, or use up the memory | src/turns.tests, and test/run.py with 3,000 connections |
 | The limit on wrong tokens, and that neither a stranger's replies nor the server's log gives a token away. How long a reply takes isn't compared | src/login.tests |
 | The largest game, on the built program | test/run.py |
