@@ -76,7 +76,7 @@ A refusal is `error` and one of the words in [src/refusal.stet](src/refusal.stet
 - A connection that hasn't logged in has to wait for a turn between one line and the next. How often turns come is only tested.
 - An operator's command, once it's been understood, goes to its own rule, and is accepted exactly when that rule accepts it. Only `clear` loses a game.
 - The clock is read while the state is held. The time up to that reading is charged first, and the command takes effect at that instant. Only `advance` moves a manual clock.
-- What's saved is just what that rule made of the game. A line makes at most one change, and a refused line makes none.
+- Nothing else changes the game along with a command. A line makes at most one change, and a refused line makes none.
 
 **Where the proofs stop.** Outside the game's own code, they say nothing of a call that panics. They trust Stet's libraries to split the input into lines, to judge a token, and to commit changes whole and one at a time. That the real clock never goes back past a game's last command is checked on every call.
 
