@@ -22,7 +22,7 @@ pub fn with_server(scenario: fn()) { with_flags([], scenario) }
 
 pub fn with_manual_clock(scenario: fn()) { with_flags(["--manual-clock"], scenario) }
 
-// The operator takes one of the places.
+// The clock is manual, and the operator takes one of the places.
 pub fn with_places(places: Int, scenario: fn()) {
   options = listener.Options { ..talk.options, max_connections: places }
   scenarios.run(
@@ -30,7 +30,7 @@ pub fn with_places(places: Int, scenario: fn()) {
       main.serve(options) catch _ { return 1 }
       0
     },
-    settings: settings.map(setting => setting[..]),
+    settings: (settings + ["--manual-clock"]).map(setting => setting[..]),
     () => {
       log_in("operator")
       scenario()

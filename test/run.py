@@ -64,6 +64,14 @@ def many_scoreboards():
             assert scoreboard.ok("status") == game
 
 
+def fill_with_scoreboards():
+    scoreboards = []
+    while (client := Client()).send("status") != "error server_full":
+        scoreboards.append(client)
+    assert client.read_line() == ""
+    return scoreboards
+
+
 def full_server():
     """The server works out how many places it has from its limit on open files."""
     with server(max_files=128):
@@ -82,6 +90,22 @@ def full_server():
         assert all(scoreboard.read_line() == "" for scoreboard in scoreboards)
         assert Client().send("status") == "error server_full"
         assert operator.ok(NEW_GAME) == newcomers[0].ok("status")
+
+
+def operator_comes_back(limit, kept, **machine):
+    """Scoreboards take all the places that they can while the operator is away."""
+    with server("--manual-clock", **machine):
+        operator = log_in()
+        for line in [NEW_GAME, "think red", "advance 0:10"]:
+            operator.ok(line)
+        operator.stream.close()
+
+        scoreboards = fill_with_scoreboards()
+        operators = [log_in() for _ in range(kept)]
+        game = operators[0].ok("throw")
+        assert (game["phase"], game["red"]) == ("stone", "29:50.000")
+        assert len(scoreboards) == limit, len(scoreboards)
+        assert all(scoreboard.ok("status") == game for scoreboard in scoreboards)
 
 
 def millis(text):
@@ -213,6 +237,9 @@ _, most_files = resource.getrlimit(resource.RLIMIT_NOFILE)
 resource.setrlimit(resource.RLIMIT_NOFILE, (most_files, most_files))
 many_scoreboards()
 full_server()
+operator_comes_back(limit=688, kept=16, max_files=1_024)
+operator_comes_back(limit=24, kept=16, max_files=64)
+operator_comes_back(limit=188, kept=16, STET_MEMORY="16M")
 operators_who_disagree()
 throw_during_a_flood()
 strangers_who_never_read(b"status\n" * 3_000)
