@@ -1,4 +1,5 @@
 // Helpers for the tests that run the real main on a simulated network and clock.
+import net
 import server/listener
 import server/scenarios { write_bytes_until }
 import ./main
@@ -70,4 +71,17 @@ pub fn pick(reply: Str, names: Str) -> Text {
   })
 
   values.join(" ")
+}
+
+// Opens a connection with no name, which closes when it's dropped.
+pub fn connect() -> net.Conn { net.connect("127.0.0.1", 8090) }
+
+pub fn ask(connection: net.Conn, line: Str) -> Text {
+  connection.add("{line}\n")
+  (connection.next() else panic("no reply to {line}")).utf8_lossy().trim_end()
+}
+
+pub fn expect_last_reply(connection: net.Conn, line: Str, reply: Str) {
+  expect ask(connection, line) == reply
+  expect connection.next() is none
 }

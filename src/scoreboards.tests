@@ -2,21 +2,9 @@
 import fake_net
 import net
 import server/scenarios { close, wait }
-import ./scene { log_in, operator, pick, play, token, with_places }
+import ./scene { ask, connect, expect_last_reply, log_in, operator, pick, play, token, with_places }
 
 with scenarios
-
-fn connect() -> net.Conn { net.connect("127.0.0.1", 8090) }
-
-fn ask(connection: net.Conn, line: Str) -> Text {
-  connection.add("{line}\n")
-  (connection.next() else panic("no reply to {line}")).utf8_lossy().trim_end()
-}
-
-fn expect_last_reply(connection: net.Conn, line: Str, reply: Str) {
-  expect ask(connection, line) == reply
-  expect connection.next() is none
-}
 
 // Opens connections, each of which has to be served that line.
 fn connect_all(count: Size, line: Str) -> List<net.Conn> {
