@@ -7,6 +7,7 @@ import shared_state
 import tasks
 import server/config
 import server/listener
+import ./seats { Seats }
 import ./state { Shared, State }
 import ./talk
 
@@ -37,7 +38,9 @@ fn main() { serve(talk.options) }
 pub fn serve(listener_options: listener.Options) {
   Options { listen: address, manual_clock } = cli.read<Options>("thinking-time")
   operators = config.tokens_from_env("OPERATORS")
-  with Shared = state.new(has_manual_clock: manual_clock), talk.Turns = talk.new_turns() {
+  with Shared = state.new(has_manual_clock: manual_clock),
+      Seats = seats.new(listener_options.effective_max_connections()),
+      talk.Turns = talk.new_turns() {
     has_listened = listener.serve(
       address.host,
       address.port,

@@ -8,6 +8,7 @@ import server/config
 import server/listener
 import ./protocol { Command }
 import ./refusal { Refusal }
+import ./seats { Seat, Seats }
 import ./state { Shared, State, real_time }
 
 const max_line_size = 1_024
@@ -16,6 +17,7 @@ pub const options: listener.Options = listener.Options {
   files_per_connection: 0,
   memory_per_connection: 40 << 10,  // One with a backlog of the longest lines holds about 33 KB.
   evict_when_full: :any_idle,       // Idle clients mustn't keep the operator from connecting.
+  behind_proxy: true,               // Or scoreboards could use up an operator's address's share.
   request_read_timeout: 30s,
   shutdown_timeout: 4s,
   limits: tasks.Limits { cpu: :per_slice(10s), memory: 8 << 20 },
@@ -50,6 +52,7 @@ pub fn handle_connection(edit connection: listener.Connection, operators: config
   }
 
   var role = Role.scoreboard
+  var seat: Seat? = none
   loop {
     invariant if role is :operator {
       auth_throttle.verify_token_text returned :valid(_)
@@ -59,14 +62,25 @@ pub fn handle_connection(edit connection: listener.Connection, operators: config
 
     connection.mark_idle()  // A shutdown doesn't wait for a connection that is between requests.
     line = connection.read_line(max_line_size)
+    if role is :scoreboard and seat is none and not is_login(line) {
+      seat = Seats.take_seat() else fail listener.EndReason.full
+    }
+
     reply = respond(edit connection, edit role, line, operators) catch refusal {
       if ends_connection(refusal, role) { return connection.send("error {refusal.name}\n") }
       "error {refusal.name}"
     }
 
+    if role is :operator { seat = none }
     connection.send("{reply}\n")
     if role is :scoreboard { wait_for_turn(edit connection) }
   }
+}
+
+// A login needs no seat, since it either makes its connection an operator's or ends it.
+fn is_login(line: [u8]) -> Bool {
+  request = protocol.parse(line) catch _ { return false }
+  request is :login(_)
 }
 
 // The wait follows the reply, so a connection's first line, which may be a login, never has one.

@@ -75,21 +75,17 @@ def fill_with_scoreboards():
 def full_server():
     """The server works out how many places it has from its limit on open files."""
     with server(max_files=128):
-        operator, scoreboards = log_in(), []
-        for _ in range(128):
-            client = Client()
-            reply = client.send("status")
-            if reply != "error no_game":
-                break
-            scoreboards.append(client)
-        assert reply == "error server_full" and len(scoreboards) >= 32, (reply, len(scoreboards))
+        operator, *others = [log_in() for _ in range(16)]
+        scoreboards = fill_with_scoreboards()
+        assert len(scoreboards) >= 32, len(scoreboards)
 
         # Everyone is now idle, the operator for longest, and only the scoreboards give way.
         time.sleep(6)
         newcomers = [log_in() for _ in scoreboards]
         assert all(scoreboard.read_line() == "" for scoreboard in scoreboards)
         assert Client().send("status") == "error server_full"
-        assert operator.ok(NEW_GAME) == newcomers[0].ok("status")
+        game = operator.ok(NEW_GAME)
+        assert all(other.ok("status") == game for other in others + newcomers)
 
 
 def operator_comes_back(limit, kept, **machine):
@@ -196,7 +192,7 @@ def strangers_who_never_read(lines):
     with server(STET_MEMORY="16M"):
         operator = log_in()
         play_a_game(operator)
-        with connect_strangers(200) as strangers:
+        with connect_strangers(188) as strangers:
             for stranger in strangers:
                 stranger.sendall(lines)
                 operator.ok("think red")
