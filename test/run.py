@@ -104,6 +104,19 @@ def operator_comes_back(limit, kept, **machine):
         assert all(scoreboard.ok("status") == game for scoreboard in scoreboards)
 
 
+def turned_away_but_still_connected():
+    """The server waits for such clients to hang up, and a login mustn't have to wait with it."""
+    with server(max_files=64):
+        clients = fill_with_scoreboards()
+        for _ in range(50):
+            started = time.monotonic()
+            clients.append(Client())
+            assert clients[-1].send("status") == "error server_full"
+            log_in().stream.close()
+            waited = time.monotonic() - started
+            assert waited < 1, f"a login waited {waited:.1f} s"
+
+
 def millis(text):
     minutes, seconds = text.split(":")
     return int(minutes) * 60_000 + int(seconds.replace(".", ""))
@@ -236,6 +249,7 @@ full_server()
 operator_comes_back(limit=688, kept=16, max_files=1_024)
 operator_comes_back(limit=24, kept=16, max_files=64)
 operator_comes_back(limit=188, kept=16, STET_MEMORY="16M")
+turned_away_but_still_connected()
 operators_who_disagree()
 throw_during_a_flood()
 strangers_who_never_read(b"status\n" * 3_000)
