@@ -17,10 +17,16 @@ pub const options: listener.Options = listener.Options {
   files_per_connection: 0,
   memory_per_connection: 40 << 10,  // One with a backlog of the longest lines holds about 33 KB.
   evict_when_full: :any_idle,       // Idle clients mustn't keep the operator from connecting.
-  behind_proxy: true,               // Or scoreboards could use up an operator's address's share.
   request_read_timeout: 30s,
   shutdown_timeout: 4s,
   limits: tasks.Limits { cpu: :per_slice(10s), memory: 8 << 20 },
+
+  // There's no proxy. This turns off the limit for each address, which scoreboards could use up for
+  // an operator who shares theirs.
+  behind_proxy: true,
+
+  // A login can have to wait this long for clients that were turned away and haven't hung up.
+  close_wait: 100ms,
 }
 
 // Connections that haven't logged in share 10,000 turns a second, in the order that they ask.
