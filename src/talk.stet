@@ -57,6 +57,29 @@ pub fn handle_connection(edit connection: listener.Connection, operators: config
     last listener.Connection.read_line returned received and asked == received
   }
 
+  // A connection is only kept after a reply if it has logged in or been given a seat.
+  claim before wait_for_turn { Seats.take_seat returned some(_) }
+
+  // Without either, it gets no line answered but a login.
+  claim before respond(_, _, asked, _) {
+    auth_throttle.verify_token_text returned :valid(_)
+      or Seats.take_seat returned some(_)
+      or protocol.parse(asked) returns :login(_)
+  }
+
+  // A scoreboard keeps its one seat for as long as it's served.
+  claim Seats.take_seat.calls.size <= 1
+  claim before listener.Connection.read_line {
+    auth_throttle.verify_token_text returned :valid(_) or Seats.release never called
+  }
+
+  // Neither an operator nor a login is ever turned away for want of a seat.
+  claim before Seats.take_seat {
+    auth_throttle.verify_token_text never called
+      and last listener.Connection.read_line returned received
+      and not (protocol.parse(received) returns :login(_))
+  }
+
   var role = Role.scoreboard
   var seat: Seat? = none
   loop {
@@ -64,6 +87,14 @@ pub fn handle_connection(edit connection: listener.Connection, operators: config
       auth_throttle.verify_token_text returned :valid(_)
     } else {
       respond.calls.size == rate_limit.wait_for_turn.calls.size
+    }
+
+    invariant if role is :scoreboard {
+      if seat is none {
+        Seats.take_seat never called and auth_throttle.verify_token_text never called
+      } else {
+        Seats.take_seat returned some(_)
+      }
     }
 
     connection.mark_idle()  // A shutdown doesn't wait for a connection that is between requests.
