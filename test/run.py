@@ -4,6 +4,7 @@ import concurrent.futures
 import contextlib
 import os
 import random
+import re
 import resource
 import secrets
 import socket
@@ -55,6 +56,23 @@ def log_in():
     client = Client()
     client.ok(f"login {TOKEN}")
     return client
+
+
+def unfit_tokens():
+    short, phrase, long = "z" * 15, "correct horse battery staple", "z" * 1_019
+    for pairs in [f"ann:{short}", f"ann:{TOKEN},cyd:1234", f"ann:{phrase}", f"ann:{long}"]:
+        command = [os.environ["PROGRAM"], "--listen", f"127.0.0.1:{PORT}"]
+        env = {"OPERATORS": pairs}
+        result = subprocess.run(command, env=env, capture_output=True, text=True, timeout=10)
+        assert (result.returncode, result.stdout) == (2, ""), result
+        assert "one word of 16 to 1,018 bytes" in result.stderr, result
+        assert not any(part in result.stderr for part in re.split("[:,]", pairs)), result
+
+
+def shortest_and_longest_tokens():
+    for token in ["z" * 16, "z" * 1_018]:
+        with server(OPERATORS=f"ann:{token}"):
+            assert Client().send(f"login {token}") == "ok"
 
 
 def many_scoreboards():
@@ -244,6 +262,8 @@ def largest_game():
 
 _, most_files = resource.getrlimit(resource.RLIMIT_NOFILE)
 resource.setrlimit(resource.RLIMIT_NOFILE, (most_files, most_files))
+unfit_tokens()
+shortest_and_longest_tokens()
 many_scoreboards()
 full_server()
 operator_comes_back(limit=688, kept=16, max_files=1_024)
