@@ -5,11 +5,11 @@ import cli
 import net
 import shared_state
 import tasks
-import server/config
 import server/listener
 import ./seats { Seats }
 import ./state { Shared, State }
 import ./talk
+import ./tokens
 
 data Options is cli.Cli {
   listen: net.Address,  // where the operator and the scoreboards connect
@@ -36,8 +36,11 @@ fn main() { serve(talk.options) }
 
 // A test can pass options with room for just a few connections.
 pub fn serve(listener_options: listener.Options) {
+  // It doesn't listen until the tokens have been checked.
+  claim before listener.serve { tokens.from_env returned _ }
+
   Options { listen: address, manual_clock } = cli.read<Options>("thinking-time")
-  operators = config.tokens_from_env("OPERATORS")
+  operators = tokens.from_env()
   with Shared = state.new(has_manual_clock: manual_clock),
       Seats = seats.new(listener_options.effective_max_connections()),
       talk.Turns = talk.new_turns() {

@@ -11,7 +11,7 @@ import ./refusal { Refusal }
 import ./seats { Seat, Seats }
 import ./state { Shared, State, real_time }
 
-const max_line_size = 1_024
+pub const max_line_size = 1_024
 
 pub const options: listener.Options = listener.Options {
   files_per_connection: 0,
