@@ -79,6 +79,20 @@ test "on a full server, a scoreboard that's silent for five seconds gives way to
   })
 }
 
+test "on a full server, a client with no whole line after five seconds gives way to an operator" {
+  with_places(3, () => {
+    _ = write_bytes("stranger", each("", "sta"), 10ms)
+    for _ in 0..6 {
+      expect status() == "error no_game"
+      wait(1s)
+    }
+
+    log_in("relief operator")
+    expect write_bytes("stranger", "", 10ms).is_closed()
+    expect not is_closed("scoreboard")
+  })
+}
+
 test "on a full server, silent operators keep their places" {
   with_places(2, () => {
     log_in("relief operator")
