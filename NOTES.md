@@ -1,15 +1,7 @@
 # Notes
 
 ## Open questions
-SPEC.md leaves these open. Each says what the server does for now.
-- **Does running out end the game?** No. The team is reported as out, its clock goes below zero and play can go on. The cause may be a mistake that's yet to be corrected, so a forfeit is the umpire's call.
-- **Who knows that the game is tied?** The operator, who says so after the last end. The server keeps no score.
-- **What are the timeout limits?** How many a team has in regular play, how many in each extra end, and how long one lasts. When that time is up, the clock that it stopped starts again by itself.
-- **Must a game survive a restart?** It doesn't. The server holds one game, in memory.
-- **Should wrong tokens be limited on the rink's own network, or short ones refused?** They aren't, and a four-digit token can be guessed in under a second. The server only logs a warning about one, so make it long and random, as README.md does.
-- **Should places be kept for operators?** They aren't. Clients that ask for the status every few seconds can hold every place, and an operator who has to connect again then gets `error server_full` while the clock runs. One who is logged in is never put out. Keeping places would mean a limit on the number of scoreboards.
-- **Should a mistaken timeout be correctable?** It isn't. One that's called for the wrong team stays spent, and the other team keeps its own.
-- **Should a mistaken `end` or `tie` be correctable once a clock has started?** It isn't. The game stays an end ahead, so its real last end would be timed as an extra one, unless the operator skips the next `end`.
+- **Should the log leave out operators' names?** It names each operator who logs in. So if someone writes a token as a name too, as in `TOKEN:TOKEN`, the log shows it.
 
 ## Rules that must always hold
 1. The two clocks never run together, whatever arrives from however many connections.
@@ -19,8 +11,15 @@ SPEC.md leaves these open. Each says what the server does for now.
 5. Each extra end starts with a fresh allowance, and a correction to regular play never touches it.
 6. No team gets more timeouts, or longer ones, than the operator allowed.
 7. Only the operator can change the clocks, and a refused command changes nothing.
+8. However many scoreboards are connected, and however often they ask, they never cost an operator a place.
+9. A server that starts has only tokens of 16 bytes or more, and each of them can log in.
+10. No reply, log line or error gives a token away.
 
 ## Other rules
+- Running out doesn't end the game. The team is reported as out, its clock goes below zero, and play can go on.
+- The operator declares a tie, after the last end. The server keeps no score.
+- The timeout limits are how many a team has in regular play, how many in each extra end, and how long one lasts. When a timeout is up, the clock that it stopped starts again by itself.
+- A restart loses the game. A mistaken timeout can't be corrected, nor can a mistaken `end` or `tie` once a clock has started.
 - A team is out from the instant that its clock shows zero. It stays out in later ends, unless a correction clears it. If both are out, the server doesn't say which was first.
 - Time and timeouts that weren't used don't carry into an extra end.
 - A timeout can be called only while a clock runs, for either team. `think`, `throw` and `end` cut it short.
@@ -33,6 +32,9 @@ SPEC.md leaves these open. Each says what the server does for now.
 - A game has room for 100 ends, counting extra ones, and 5,000 stretches. Past those, `tie`, `think` and `timeout` get `error game_full`.
 - A connection is closed after a failed login, a line of over 1,024 bytes (`error line_too_long`), or an unknown command from a client that hasn't logged in.
 - A line that isn't finished within 30 seconds isn't run, and closes the connection, even an operator's.
-- A public address may try 30 wrong tokens, and then one every two seconds. Any more get `error try_later`. A token of 16 bytes or more is always checked, so others' guesses don't lock out an operator who has one.
-- A client that hasn't logged in is disconnected after a minute's silence, or after five seconds' if the server is full and another needs its place. An operator may stay silent for any time. A client that finds no place gets `error server_full`.
+- Wrong tokens aren't limited on the rink's own network. A public address may try 30 wrong tokens, and then one every two seconds. Any more get `error try_later`. A token of 16 bytes or more is always checked, so others' guesses don't lock out an operator.
+- A client that hasn't logged in is disconnected after a minute's silence, or after five seconds' if every place is taken and another client needs one. A silent scoreboard doesn't give way just because scoreboards are at their limit. An operator may stay silent for any time. A client that finds no place gets `error server_full`.
+- A refusal that leaves a connection open, such as `error not_operator`, makes it a scoreboard just as a status does.
+- No address has a limit of its own on places, since an operator may share one with scoreboards.
+- After the reply that ends a connection, the server reads on until the client has been silent for 0.1 seconds, or for 0.4 in all. A client that sends after that is reset.
 - Clients that haven't logged in share 10,000 replies a second, and past that they wait their turns. An operator's lines, and the first on any connection, need no turn.

@@ -8,7 +8,7 @@ A TCP server that keeps two curling teams' thinking time. An operator says what'
     export TOKEN=$(od -An -N16 -tx1 /dev/urandom | tr -d ' \n')
     OPERATORS=ann:$TOKEN tmp/main --listen 127.0.0.1:7000 --manual-clock &
 
-OPERATORS lists `name:token` pairs, separated by commas. A token has to be one word, with no spaces, to fit on a `login` line. Nothing is encrypted, so keep the server on the rink's own network. It holds one game, in memory, and a restart loses it.
+OPERATORS lists `name:token` pairs, separated by commas, or is a JSON object like `{"token":"name"}`. Each token has to be one word of 16 to 1,018 bytes, which is the most that fits on a `login` line. If any isn't, the server says so and exits with code 2 before it listens. Make them random, as above. Nothing is encrypted, so keep the server on the rink's own network.
 
 `--manual-clock` is for tests: time stands still until the operator sends `advance`. Leave it out for a real game. Here, in bash, red runs out because of a mistake, and is then cleared:
 
@@ -57,6 +57,18 @@ A refusal is `error` and one of the words in [src/refusal.stet](src/refusal.stet
 | `red_timeouts`, `yellow_timeouts` | How many more the team may call |
 | `out` | Who has used up any allowance in this game: `none`, `red`, `yellow` or `both` |
 
+## Limits
+**Scoreboards.** The server has as many places for connections as its open files and memory allow: 704 with a limit of 1,024 files, or 40 with 64. A scoreboard is a connection that has been answered, is still open, and hasn't logged in. Scoreboards may hold all the places but 16, or half, rounded down, if there are fewer than 32. Operators may use any place.
+
+At that limit, a new connection's first line has to be `login TOKEN`. Any other gets `error server_full`, or `error line_too_long`, and the connection is closed. So an operator's client should log in before it asks for anything.
+
+**A hostile flood of new connections can still delay an operator's login, or get it `error server_full`,** for as long as the flood lasts. The server can't tell who a connection is until its first line, so ones that send nothing can hold the 16 places, and may take five seconds to give way. A stranger can also take all the scoreboards' places. An operator who is logged in is never put out, so log in early and stay connected.
+
+**What can't be undone:**
+- The server holds one game, in memory, and a restart loses it.
+- A mistaken timeout can't be corrected. One that's called for the wrong team stays spent.
+- A mistaken `end` or `tie` can't be corrected once a clock has started.
+
 ## What's proved
 **The game** (src/game.stet, whose fields no other module can write):
 - When time passes, at most one team is charged, and it's charged exactly the time that it spent thinking. Together the teams are never charged more than has passed. It makes no difference how often the clocks are brought up to date.
@@ -78,6 +90,11 @@ A refusal is `error` and one of the words in [src/refusal.stet](src/refusal.stet
 - The clock is read while the state is held. The time up to that reading is charged first, and the command takes effect at that instant. Only `advance` moves a manual clock.
 - Nothing else changes the game along with a command. A line makes at most one change, and a refused line makes none.
 
+**Scoreboards and tokens** (src/seats.stet, src/talk.stet, src/tokens.stet and src/main.stet):
+- A connection that hasn't logged in gets no line carried out but a login, and isn't kept after a reply, unless it has been given a *seat*. It gets at most one, and keeps it while it's served as a scoreboard.
+- The seats that are taken always leave 16 places, or else half of them, and a seat is only refused if it wouldn't. Neither an operator nor a login needs one. That the number of places is right, and that seats are given back, is only tested.
+- The server doesn't listen unless each token that it found in OPERATORS has 16 to 1,018 bytes, and reads back whole from a `login` line. That it finds the same tokens as the library that judges logins is only tested.
+
 **Where the proofs stop.** Outside the game's own code, they say nothing of a call that panics. They trust Stet's libraries to split the input into lines, to judge a token, and to commit changes whole and one at a time. That the real clock never goes back past a game's last command is checked on every call.
 
 ## What's only tested
@@ -87,6 +104,8 @@ A refusal is `error` and one of the words in [src/refusal.stet](src/refusal.stet
 | What each reply says, including which refusal it names. Generated lines go to the whole server, on both kinds of clock, and each reply has to match a tick-by-tick model's, byte for byte | src/session.tests. src/model.tests compares that model with the game alone |
 | That commands from several connections take effect one at a time | src/main.tests, and test/run.py with 16 operators |
 | A full server, who gives way, silent clients, and unfinished or long lines | src/connections.tests, src/main.tests, test/run.py |
+| That scoreboards get exactly their share as they come, log in and go, and that an operator gets any place that's free, even from the same address | src/scoreboards.tests, src/crowd.tests with generated clients, and test/run.py under real limits on files and memory |
+| That the server starts exactly when every token is good, in each form of OPERATORS, that each then logs in, and that a refusal shows no name or token | src/startup.tests, test/run.py |
 | That a flood of lines from strangers doesn't hold up an operator's command for long, or use up the memory | src/turns.tests, and test/run.py with 3,000 connections |
 | The limit on wrong tokens, and that neither a stranger's replies nor the server's log gives a token away. How long a reply takes isn't compared | src/login.tests |
 | The largest game, on the built program | test/run.py |
