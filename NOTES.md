@@ -1,19 +1,21 @@
 # Notes
 
 ## Open questions
-- **Should the log leave out operators' names?** It names each operator who logs in. So if someone writes a token as a name too, as in `TOKEN:TOKEN`, the log shows it.
+None.
 
 ## Rules that must always hold
 1. The two clocks never run together, whatever arrives from however many connections.
-2. A team is charged only while it's thinking: never while a stone moves, in a timeout or between ends.
-3. A correction moves exactly that stretch's time to the other team. None is lost or made up.
+2. A team is charged only while it's thinking: never while a stone moves, in a timeout or between ends. In a correction, the operator's word settles when a stone was moving and when a break finished.
+3. `move` takes exactly that stretch's time to the other team. None is lost or made up. `retime` and `insert` change one team's time by exactly the difference, and change no other stretch, nor the phase, the current end or any timeout.
 4. A team is out exactly when the record, as corrected, shows that it used up an allowance.
-5. Each extra end starts with a fresh allowance, and a correction to regular play never touches it.
+5. Each extra end starts with a fresh allowance, and a correction changes no allowance but that of the stretch's own end.
 6. No team gets more timeouts, or longer ones, than the operator allowed.
 7. Only the operator can change the clocks, and a refused command changes nothing.
 8. However many scoreboards are connected, and however often they ask, they never cost an operator a place.
 9. A server that starts has only tokens of 16 bytes or more, and each of them can log in.
-10. No reply, log line or error gives a token away.
+10. No reply, log line or error gives a token away. The log names operators, so the server doesn't start if any name contains any token.
+11. However the record is corrected, no moment is charged twice, or charged in a timeout. Together the teams are never charged more than has passed.
+12. The opposite shift, sent straight after a `retime`, restores the game.
 
 ## Other rules
 - Running out doesn't end the game. The team is reported as out, its clock goes below zero, and play can go on.
@@ -25,11 +27,16 @@
 - A timeout can be called only while a clock runs, for either team. `think`, `throw` and `end` cut it short.
 - The thinking after a timeout is a new stretch, so a turn that a timeout split takes two corrections.
 - Moving the latest stretch also changes whose clock runs on, or starts again after the current timeout.
-- A correction moves a whole stretch, and no timeout. It can be made until the game is cleared, and undone by moving the stretch back.
+- `move` takes a whole stretch, and no timeout. It can be undone by moving the stretch back. Any correction can be made in every phase, until the game is cleared.
+- The latest stretch is the last one that `think` or the finish of a timeout started, wherever `retime` has put its edges. An inserted stretch is never the latest. The status's `stretch` and `running`, `reopen`, and the clock that starts again after a timeout all go by the latest.
+- A stretch lies wholly in its end. An end lasts from the `new`, `end` or `tie` that made it the current end, until its own `end`, or until now if it's still being played. After `reopen`, it goes on as if it had never been finished. The time between a last `end` and `tie` is in no end.
+- A timeout holds the time that it actually ran, up to now if it's still running.
+- Two spans overlap if they share more than an instant. So they may touch, and a stretch or a timeout of no length is in nobody's way.
+- A stretch may shrink to nothing, and keeps its number, team and end. A running stretch reaches to now, and runs on when its start is moved.
 - An end can't be finished until a clock has run in it. A reopened end has the phase `stone`.
 - Allowances and the length of a timeout have to be more than zero. A count of timeouts may be zero.
 - A command takes effect when the server reads it, to the millisecond, so a clock runs on while a `throw` is delayed. Setting the machine's date moves no clock.
-- A game has room for 100 ends, counting extra ones, and 5,000 stretches. Past those, `tie`, `think` and `timeout` get `error game_full`.
+- A game has room for 100 ends, counting extra ones, and 5,000 stretches. Past those, `tie`, `think`, `timeout` and `insert` get `error game_full`. The stretch that will follow a current timeout counts already.
 - A connection is closed after a failed login, a line of over 1,024 bytes (`error line_too_long`), or an unknown command from a client that hasn't logged in.
 - A line that isn't finished within 30 seconds isn't run, and closes the connection, even an operator's.
 - Wrong tokens aren't limited on the rink's own network. A public address may try 30 wrong tokens, and then one every two seconds. Any more get `error try_later`. A token of 16 bytes or more is always checked, so others' guesses don't lock out an operator.
