@@ -8,7 +8,7 @@ A TCP server that keeps two curling teams' thinking time. An operator says what'
     export TOKEN=$(od -An -N16 -tx1 /dev/urandom | tr -d ' \n')
     OPERATORS=ann:$TOKEN tmp/main --listen 127.0.0.1:7000 --manual-clock &
 
-OPERATORS lists `name:token` pairs, separated by commas, or is a JSON object like `{"token":"name"}`. Each token has to be one word of 16 to 1,018 bytes, which is the most that fits on a `login` line. If any isn't, the server says so and exits with code 2 before it listens. Make them random, as above. Nothing is encrypted, so keep the server on the rink's own network.
+OPERATORS lists `name:token` pairs, separated by commas, or is a JSON object like `{"token":"name"}`. Each token has to be one word of 16 to 1,018 bytes, which is the most that fits on a `login` line. No name may contain any of the tokens, since the server's log names each operator who logs in. If either rule is broken, the server says which and exits with code 2 before it listens. Make the tokens random, as above. Nothing is encrypted, so keep the server on the rink's own network.
 
 `--manual-clock` is for tests: time stands still until the operator sends `advance`. Leave it out for a real game. Here, in bash, red runs out because of a mistake, and is then cleared:
 

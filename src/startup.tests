@@ -17,11 +17,11 @@ fn escaped(token: Str) -> Text {
 // Each name would make a good token, and mustn't be taken for one.
 fn name_of(index: Int) -> Text { "timekeeper-number-{index}" }
 
-fn spell(tokens: [Text], form: Form) -> Text {
+fn spell(names: [Text], tokens: [Text], form: Form) -> Text {
   entries = List.filled_by(tokens.size, i => match form {
-    :pairs => "{name_of(i)}:{tokens[i]}"
-    :object => "{json.quote(tokens[i])}:\"{name_of(i)}\""
-    :escaped_object => "\n  {escaped(tokens[i])}: \"{name_of(i)}\""
+    :pairs => "{names[i]}:{tokens[i]}"
+    :object => "{json.quote(tokens[i])}:{json.quote(names[i])}"
+    :escaped_object => "\n  {escaped(tokens[i])}: {escaped(names[i])}"
   })
 
   match form {
@@ -50,15 +50,17 @@ fn is_good(token: Str) -> Bool {
   16 <= token.size <= 1_018 and token.bytes.all(byte => byte > ' ')
 }
 
-// The message never varies, so it can't give anything away.
-fn expect_refusal(words: [Text]) {
+const bad_token = "each token has to be one word of 16 to 1,018 bytes, with no spaces."
+  + ` List them as name:token pairs separated by commas, or as JSON, like {"token":"name"}`
+
+const token_in_name = "no name may contain a token, since names are written to the log"
+
+// Each message never varies, so it can't give anything away.
+fn expect_refusal(words: [Text], message: Str) {
   result = run_command(shlex.join(words.map(word => word[..])))
   expect result.exit_code == 2
   expect result.stdout == ""
-  expect result.stderr
-    == "error: OPERATORS: each token has to be one word of 16 to 1,018 bytes, with no spaces."
-      + ` List them as name:token pairs separated by commas, or as JSON, like {"token":"name"}`
-      + "\n"
+  expect result.stderr == "error: OPERATORS: {message}\n"
 }
 
 test "the server starts exactly when every token is good, and then each of them logs in" (
@@ -66,10 +68,11 @@ test "the server starts exactly when every token is good, and then each of them 
   has_manual_clock: Bool,
 ) {
   tokens = List.filled_by(1 + Sim.below(3), i => any_token(i, form))
-  var words: List<Text> = ["OPERATORS={spell(tokens, form)}", "--listen", "127.0.0.1:8090"]
+  names = List.filled_by(tokens.size, name_of)
+  var words: List<Text> = ["OPERATORS={spell(names, tokens, form)}", "--listen", "127.0.0.1:8090"]
   if has_manual_clock { words.push("--manual-clock") }
   scenarios.run(main.main, autostart: false, () => {
-    if not tokens.all(token => is_good(token)) { return expect_refusal(words) }
+    if not tokens.all(token => is_good(token)) { return expect_refusal(words, bad_token) }
     start(words)
     for token in tokens {
       expect ask(connect(), "login {token}") == "ok"
@@ -91,6 +94,32 @@ test "a token that's missing, padded, huge or swapped with its name gets the sam
     "\{\"{scene.token}\":\"ann\"",
   )
   scenarios.run(main.main, autostart: false, () => {
-    expect_refusal(["OPERATORS={operators}", "--listen", "127.0.0.1:8090"])
+    expect_refusal(["OPERATORS={operators}", "--listen", "127.0.0.1:8090"], bad_token)
+  })
+}
+
+test "the server doesn't start if a token is its own operator's name" {
+  operators = spell([scene.token], [scene.token], each(Form.all))
+  scenarios.run(main.main, autostart: false, () => {
+    expect_refusal(["OPERATORS={operators}", "--listen", "127.0.0.1:8090"], token_in_name)
+  })
+}
+
+test "the server doesn't start if any name contains any token" {
+  tokens: List<Text> = [scene.token, "quite-another-secret-word"]
+  var names: List<Text> = ["ann", "ann"]
+  names[each(0..2)] = "{each("", "x")}{tokens[each(0..2)]}{each("", "y")}"
+  operators = spell(names, tokens, each(Form.all))
+  scenarios.run(main.main, autostart: false, () => {
+    expect_refusal(["OPERATORS={operators}", "--listen", "127.0.0.1:8090"], token_in_name)
+  })
+}
+
+test "a name may be part of a token, or hold all of one but a byte" {
+  name: Text = each("token", scene.token[1..], "x{scene.token[..scene.token.size - 1]}y")
+  operators = spell([name], [scene.token], each(Form.all))
+  scenarios.run(main.main, autostart: false, () => {
+    start(["OPERATORS={operators}", "--listen", "127.0.0.1:8090"])
+    expect ask(connect(), "login {scene.token}") == "ok"
   })
 }

@@ -2,6 +2,7 @@
 """Runs the built server over real sockets. The test runner sets PROGRAM and PORT."""
 import concurrent.futures
 import contextlib
+import json
 import os
 import random
 import re
@@ -58,15 +59,29 @@ def log_in():
     return client
 
 
+def refusal_to_start(operators):
+    command = [os.environ["PROGRAM"], "--listen", f"127.0.0.1:{PORT}"]
+    env = {"OPERATORS": operators}
+    result = subprocess.run(command, env=env, capture_output=True, text=True, timeout=10)
+    assert (result.returncode, result.stdout) == (2, ""), result
+    return result.stderr
+
+
 def unfit_tokens():
     short, phrase, long = "z" * 15, "correct horse battery staple", "z" * 1_019
     for pairs in [f"ann:{short}", f"ann:{TOKEN},cyd:1234", f"ann:{phrase}", f"ann:{long}"]:
-        command = [os.environ["PROGRAM"], "--listen", f"127.0.0.1:{PORT}"]
-        env = {"OPERATORS": pairs}
-        result = subprocess.run(command, env=env, capture_output=True, text=True, timeout=10)
-        assert (result.returncode, result.stdout) == (2, ""), result
-        assert "one word of 16 to 1,018 bytes" in result.stderr, result
-        assert not any(part in result.stderr for part in re.split("[:,]", pairs)), result
+        message = refusal_to_start(pairs)
+        assert "one word of 16 to 1,018 bytes" in message, message
+        assert not any(part in message for part in re.split("[:,]", pairs)), message
+
+
+def tokens_in_names():
+    other = secrets.token_hex(16)
+    as_json = json.dumps({TOKEN: "ann", other: f"x{TOKEN}y"})
+    for operators in [f"{TOKEN}:{TOKEN}", f"ann:{TOKEN},x{TOKEN}y:{other}", as_json]:
+        message = refusal_to_start(operators)
+        assert "no name may contain a token" in message, message
+        assert not any(part in message for part in [TOKEN, other, "ann"]), message
 
 
 def shortest_and_longest_tokens():
@@ -263,6 +278,7 @@ def largest_game():
 _, most_files = resource.getrlimit(resource.RLIMIT_NOFILE)
 resource.setrlimit(resource.RLIMIT_NOFILE, (most_files, most_files))
 unfit_tokens()
+tokens_in_names()
 shortest_and_longest_tokens()
 many_scoreboards()
 full_server()
