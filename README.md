@@ -26,7 +26,7 @@ The last two replies are:
     ok end=1 extra=0 phase=stone running=none stretch=2 red=1:00.000 yellow=28:30.000 timeout=0:00.000 red_timeouts=1 yellow_timeouts=1 out=none
 
 ## The protocol
-A request is one line of lower-case words. A TEAM is `red` or `yellow`, and a TIME is minutes and seconds, such as `38:00` or `0:02.5`. A *stretch* is one unbroken run of one clock, and stretches are numbered from 1. Anyone may send `status` and `login`, and the rest are for operators.
+A request is one line of lower-case words. A TEAM is `red` or `yellow`, and a TIME is minutes and seconds, such as `38:00` or `0:02.5`. A *stretch* is one unbroken run of one clock, and stretches are numbered from 1. *Game time* counts from `new`, through every phase, and the log's `now`, `start` and `stop` are game times. Anyone may send `status` and `login`, and the rest are for operators.
 
 | Request | What it does |
 |-|-|
@@ -39,7 +39,7 @@ A request is one line of lower-case words. A TEAM is `red` or `yellow`, and a TI
 | `end` | The end is over, and both clocks rest |
 | `tie` | After the last end, adds an extra one |
 | `reopen` | Takes back `end`, and any `tie` after it, until a clock next starts |
-| `log` | Lists the stretches: `ok stretches=N`, then N lines like `stretch=2 end=1 team=red length=1:30.000` |
+| `log` | Lists the stretches: `ok stretches=N now=TIME`, then N lines like `stretch=2 end=1 team=red length=1:30.000 start=29:00.000 stop=30:30.000`. A running stretch has `stop=none` |
 | `move N TEAM` | Charges stretch N to that team in place of the other |
 | `clear` | Discards the game, so that `new` can set up another |
 | `advance TIME` | Moves a manual clock forward |

@@ -5,6 +5,7 @@ must only panic explicitly
 
 import ./millis { Millis }
 import ./refusal { Refusal }
+import ./span { Span }
 
 // These quotas are far beyond any real game, which has about 16 stretches in each of 10 ends.
 pub const max_ends = 100  // This counts extra ends too.
@@ -38,7 +39,7 @@ fn Rules.period_of(self, end: End) -> Period {
 fn Period.has(self, end: End) -> Bool { @first <= end <= @last }
 
 // One unbroken run of one team's clock.
-pub data Stretch { team: Team, end: End, length: Millis }
+pub data Stretch { team: Team, end: End, span: Span }
 
 data Timeout { team: Team, end: End }
 
@@ -59,8 +60,11 @@ pub type Game {
   timeouts: List<Timeout> = [],
   timeout_ends: Int = 0,  // when the latest timeout is up
 }
+  claim @started <= @now
+  claim if @phase is :thinking { @stretches.last()?.span.stop == @now - @started }
+
   // Between them, the teams are never charged for more time than has passed.
-  claim @stretches.sum(stretch => stretch.length) <= @now - @started
+  claim @stretches.sum(stretch => stretch.span.length()) <= @now - @started
   claim @stretches.size <= max_stretches
   claim every stretch in @stretches { stretch.end <= @latest_end_played() }
   claim (@stretches.last()?.end else 0) == @latest_end_played()
@@ -118,7 +122,7 @@ pub fn Game.new(rules: Rules, now: Millis) -> Game {
 // For claims: all that a team has been charged in the ends from `first` to `last`.
 pub spec fn Game.charged(self, team: Team, first: Int, last: Int) -> Int {
   @stretches.sum(stretch => {
-    if stretch.team == team and first <= stretch.end <= last { stretch.length } else { 0 }
+    if stretch.team == team and first <= stretch.end <= last { stretch.span.length() } else { 0 }
   })
 }
 
@@ -149,13 +153,16 @@ pub spec fn Game.has_charges_of(self, before: Game) -> Bool {
   }
 }
 
-// For claims: each stretch of `before` has kept its number and its end, and its length too unless
-// its clock was running.
+// For claims: each stretch of `before` has kept its number, its end and its start, and its stop too
+// unless its clock was running.
 pub spec fn Game.keeps_stretches_of(self, before: Game) -> Bool {
   @stretches.size >= before.stretches.size and every index, stretch in before.stretches {
     was_running = before.phase is :thinking and index == before.stretches.size - 1
     growth = if was_running { @now - before.now } else { 0 }
-    @stretches[index].end == stretch.end and @stretches[index].length == stretch.length + growth
+    kept = @stretches[index]
+    kept.end == stretch.end
+      and kept.span.start == stretch.span.start
+      and kept.span.stop == stretch.span.stop + growth
   }
 }
 
@@ -165,6 +172,13 @@ spec fn Game.latest_end_played(self) -> Int {
 }
 
 fn Game.is_mid_end(self) -> Bool { @phase is not (:waiting | :over) }
+
+pub fn Game.game_time(self) -> Millis { @now - @started }
+
+// Whether the stretch with that number is still growing.
+pub fn Game.is_running(self, number: Int) -> Bool {
+  @phase is :thinking and number == @stretches.size
+}
 
 pub fn Game.running(self) -> Team? {
   claim every team: Team { (result == team) == @is_thinking(team) }
@@ -179,7 +193,7 @@ pub fn Game.time_left(self, team: Team, end: End) -> Int {
 
   period = @rules.period_of(end)
   period.time - @stretches.sum(stretch => {
-    if stretch.team == team and period.has(stretch.end) { stretch.length } else { 0 }
+    if stretch.team == team and period.has(stretch.end) { stretch.span.length() } else { 0 }
   })
 }
 
@@ -255,11 +269,13 @@ pub fn Game.advance_to(edit self, now: Millis) {
     @has_charges_of(old self)
   }
 
+  time = now - @started
   match @phase {
-    :thinking => @stretches[@stretches.size - 1].length += now - @now
+    :thinking => @stretches[@stretches.size - 1].span.stop = time
     :timeout if now >= @timeout_ends => {
       interrupted = @stretches[@stretches.size - 1].team
-      @stretches.push(Stretch { team: interrupted, end: @end, length: now - @timeout_ends })
+      span = Span { start: @timeout_ends - @started, stop: time }
+      @stretches.push(Stretch { team: interrupted, end: @end, span })
       @phase = :thinking
     }
     :timeout | :waiting | :stone | :over => {}
@@ -278,7 +294,7 @@ pub fn Game.think(edit self, team: Team) {
       and old @stretches.size < max_stretches)
   claim if succeeds { @is_thinking(team) }
   claim if succeeds {
-    @stretches == old @stretches + [Stretch { team, end: @end, length: 0 }]
+    @stretches == old @stretches + [Stretch { team, end: @end, span: Span.at(@game_time()) }]
   }
 
   claim @has_charges_of(old self)
@@ -286,7 +302,7 @@ pub fn Game.think(edit self, team: Team) {
   if @phase is :over { fail Refusal.game_over }
   if @running() == team { fail Refusal.already_thinking }
   if @stretches.size >= max_stretches { fail Refusal.game_full }
-  @stretches.push(Stretch { team, end: @end, length: 0 })
+  @stretches.push(Stretch { team, end: @end, span: Span.at(@game_time()) })
   @phase = :thinking
 }
 
@@ -402,7 +418,7 @@ pub fn Game.move_stretch(edit self, number: Int, team: Team) {
   claim if succeeds {
     moved = old @stretches[number - 1]
     every each_team: Team, first: Int, last: Int {
-      amount = if first <= moved.end <= last { moved.length } else { 0 }
+      amount = if first <= moved.end <= last { moved.span.length() } else { 0 }
       @charged(each_team, first, last) - (old self).charged(each_team, first, last)
         == if each_team == team { amount } else { -amount }
     }

@@ -120,11 +120,24 @@ test "the operator finds a stretch in the log, and moves it" {
     _ = play([new_game, "think red", "advance 9:00", "throw", "think red", "advance 1:30.25"])
     expect pick(play(["end"]), "red yellow out") == "-0:30.250 10:00.000 red"
     expect operator("log").lines() == [
-      "ok stretches=2",
-      "stretch=1 end=1 team=red length=9:00.000",
-      "stretch=2 end=1 team=red length=1:30.250",
+      "ok stretches=2 now=10:30.250",
+      "stretch=1 end=1 team=red length=9:00.000 start=0:00.000 stop=9:00.000",
+      "stretch=2 end=1 team=red length=1:30.250 start=9:00.000 stop=10:30.250",
     ]
     expect pick(play(["move 2 yellow"]), "red yellow out") == "1:00.000 8:29.750 none"
+  })
+}
+
+test "the log's times count from `new`, through every phase" {
+  with_manual_clock(() => {
+    _ = play([new_game, "advance 7:00", "clear", new_game, "advance 0:05", "think red"])
+    _ = play(["timeout red", "advance 1:10", "end", "advance 2:00", "think yellow", "advance 0:01"])
+    expect operator("log").lines() == [
+      "ok stretches=3 now=3:16.000",
+      "stretch=1 end=1 team=red length=0:00.000 start=0:05.000 stop=0:05.000",
+      "stretch=2 end=1 team=red length=0:10.000 start=1:05.000 stop=1:15.000",
+      "stretch=3 end=2 team=yellow length=0:01.000 start=3:15.000 stop=none",
+    ]
   })
 }
 

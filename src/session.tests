@@ -60,11 +60,13 @@ fn expected_status(keeper: Timekeeper) -> Text {
 }
 
 fn expected_log(keeper: Timekeeper) -> Text {
-  var lines = "ok stretches={keeper.entries.size}"
+  var lines = "ok stretches={keeper.entries.size} now={clock_face(keeper.ticks)}"
   for number in 1..=keeper.entries.size {
     entry = keeper.entries[number - 1]
     lines.add("\nstretch={number} end={entry.end} team={entry.team.name}")
-    lines.add(" length={clock_face(entry.ticks)}")
+    lines.add(" length={clock_face(entry.ticks)} start={clock_face(entry.start)} stop=")
+    is_running = keeper.is_running and number == keeper.entries.size
+    lines.add(if is_running { "none" } else { clock_face(entry.start + entry.ticks) })
   }
 
   lines

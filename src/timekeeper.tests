@@ -21,7 +21,7 @@ pub const timeout_length = 4
 
 // A card has one team's allowances for regular play, which is period 0, or for one extra end.
 pub data Card { time: Int, timeouts: Int }
-pub data Entry { team: Team, end: Int, period: Int, ticks: Int = 0 }
+pub data Entry { team: Team, end: Int, period: Int, start: Int, ticks: Int = 0 }
 
 pub data Timekeeper {
   regular_ends: Int,
@@ -33,6 +33,7 @@ pub data Timekeeper {
   is_in_play: Bool = false,
   is_running: Bool = false,
   timeout_ticks: Int = 0,
+  ticks: Int = 0,
 }
 
 pub fn Timekeeper.new(ends: Int, timeouts: Int, extra_timeouts: Int) -> Timekeeper {
@@ -58,12 +59,13 @@ fn Timekeeper.stop(edit self) {
 
 fn Timekeeper.start(edit self, team: Team) {
   @stop()
-  @entries.push(Entry { team, end: @ends_finished + 1, period: @period() })
+  @entries.push(Entry { team, end: @ends_finished + 1, period: @period(), start: @ticks })
   @is_running = true
   @is_in_play = true
 }
 
 pub fn Timekeeper.tick(edit self) {
+  @ticks += 1
   if @is_running {
     @entries[@entries.size - 1].ticks += 1
     @card(@period(), @latest_team()).time -= 1
