@@ -41,6 +41,7 @@ A request is one line of lower-case words. A TEAM is `red` or `yellow`, and a TI
 | `reopen` | Takes back `end`, and any `tie` after it, until a clock next starts |
 | `log` | Lists the stretches: `ok stretches=N now=TIME`, then N lines like `stretch=2 end=1 team=red length=1:30.000 start=29:00.000 stop=30:30.000`. A running stretch has `stop=none` |
 | `move N TEAM` | Charges stretch N to that team in place of the other |
+| `retime N start SHIFT`, `retime N stop SHIFT` | Moves that edge of stretch N. SHIFT is `-TIME` for earlier or `+TIME` for later, and isn't zero |
 | `clear` | Discards the game, so that `new` can set up another |
 | `advance TIME` | Moves a manual clock forward |
 

@@ -3,7 +3,7 @@
 // A game keeps no totals. It records each stretch of thinking, and works the clocks out from those.
 must only panic explicitly
 
-import ./millis { Millis }
+import ./millis { Millis, Shift }
 import ./refusal { Refusal }
 import ./span { Span }
 
@@ -41,7 +41,10 @@ fn Period.has(self, end: End) -> Bool { @first <= end <= @last }
 // One unbroken run of one team's clock.
 pub data Stretch { team: Team, end: End, span: Span }
 
-data Timeout { team: Team, end: End }
+pub type Edge = start | stop
+
+// The span is the time that it has actually run.
+data Timeout { team: Team, end: End, span: Span }
 
 pub type Phase =
   | waiting   // The end hasn't begun.
@@ -58,10 +61,29 @@ pub type Game {
   pub readonly phase: Phase = :waiting,
   pub readonly stretches: List<Stretch> = [],
   timeouts: List<Timeout> = [],
-  timeout_ends: Int = 0,  // when the latest timeout is up
+  timeout_ends: Int = 0,                 // when the latest timeout is up
+  end_spans: List<Span> = [Span.at(0)],  // how long each end has lasted, up to the current one
 }
   claim @started <= @now
-  claim if @phase is :thinking { @stretches.last()?.span.stop == @now - @started }
+
+  // Whatever is still going on reaches to now.
+  claim @end_spans.size == @end
+  claim if @phase is not :over { @end_spans[@end - 1].stop == @game_time() }
+  claim if @phase is :thinking { @stretches.last()?.span.stop == @game_time() }
+  claim if @phase is :timeout { @timeouts.last()?.span.stop == @game_time() }
+
+  // Nothing reaches past now, and ends follow one another.
+  claim every span in @end_spans { span.stop <= @game_time() }
+  claim every timeout in @timeouts { timeout.span.stop <= @game_time() }
+  claim every later in 0..@end, earlier in 0..later {
+    @end_spans[earlier].stop <= @end_spans[later].start
+  }
+
+  // Each stretch lies in its end, and overlaps no other stretch and no timeout.
+  claim every stretch in @stretches {
+    stretch.end <= @end and @end_spans[stretch.end - 1].holds(stretch.span.start, stretch.span.stop)
+  }
+  claim every index, stretch in @stretches { @is_free_for(index + 1, stretch.span) }
 
   // Between them, the teams are never charged for more time than has passed.
   claim @stretches.sum(stretch => stretch.span.length()) <= @now - @started
@@ -84,9 +106,9 @@ pub type Game {
   claim every timeout in @timeouts { timeout.end <= @latest_end_played() }
 
   // A spent timeout stays spent, and neither a command nor passing time moves its finish.
-  claim every method { @timeouts.starts_with(old @timeouts) }
+  claim every method { @keeps_timeouts_of(old self) }
   claim every method except [call_timeout] {
-    @timeouts == old @timeouts and @timeout_ends == old @timeout_ends
+    @timeouts.size == old @timeouts.size and @timeout_ends == old @timeout_ends
   }
 
   // Nobody gets a timeout for free, as they would if one were resumed or stretched.
@@ -98,21 +120,28 @@ pub type Game {
   claim every method { @rules == old @rules and @started == old @started }
   claim every method except [advance_to] { @now == old @now }
   claim every method except [finish_end, tie, reopen_end] { @end == old @end }
+  claim every method except [advance_to, finish_end, tie, reopen_end] {
+    @end_spans == old @end_spans
+  }
   claim every method {
     if fails { identical(self, old self) }
   }
 
   // A number that the operator read in the log always names the same stretch.
   claim every method { @keeps_stretches_of(old self) }
+  claim every method except [retime] { @keeps_edges_of(old self) }
   claim every method except [move_stretch] {
     every index, stretch in old @stretches { @stretches[index].team == stretch.team }
   }
-  claim every method except [advance_to, think, move_stretch] { @stretches == old @stretches }
+  claim every method except [advance_to, think, move_stretch, retime] {
+    @stretches == old @stretches
+  }
 
 pub fn Game.new(rules: Rules, now: Millis) -> Game {
   claim result.rules == rules and result.stretches.is_empty() and result.phase is :waiting
   claim result.end == 1 and result.started == now and result.now == now
   claim every team: Team { result.timeouts_left(team) == rules.timeouts }
+  claim result.end_spans == [Span.at(0)]
 
   Game { rules, started: now, now }
 }
@@ -153,16 +182,57 @@ pub spec fn Game.has_charges_of(self, before: Game) -> Bool {
   }
 }
 
-// For claims: each stretch of `before` has kept its number, its end and its start, and its stop too
-// unless its clock was running.
+// For claims: each stretch of `before` has kept its number and its end.
 pub spec fn Game.keeps_stretches_of(self, before: Game) -> Bool {
+  @stretches.size >= before.stretches.size
+    and every index, stretch in before.stretches { @stretches[index].end == stretch.end }
+}
+
+// For claims: each stretch of `before` has kept its start, and its stop unless it was running.
+pub spec fn Game.keeps_edges_of(self, before: Game) -> Bool {
   @stretches.size >= before.stretches.size and every index, stretch in before.stretches {
     was_running = before.phase is :thinking and index == before.stretches.size - 1
     growth = if was_running { @now - before.now } else { 0 }
-    kept = @stretches[index]
-    kept.end == stretch.end
-      and kept.span.start == stretch.span.start
-      and kept.span.stop == stretch.span.stop + growth
+    span = @stretches[index].span
+    span.start == stretch.span.start and span.stop == stretch.span.stop + growth
+  }
+}
+
+// For claims: each timeout of `before` is as it was, but for the time that it has run since.
+spec fn Game.keeps_timeouts_of(self, before: Game) -> Bool {
+  @timeouts.size >= before.timeouts.size and every index, timeout in before.timeouts {
+    is_latest = index == before.timeouts.size - 1
+    growth = if is_latest { min(@now - before.now, before.timeout_clock()) } else { 0 }
+    kept = @timeouts[index]
+    kept.team == timeout.team
+      and kept.end == timeout.end
+      and kept.span.start == timeout.span.start
+      and kept.span.stop == timeout.span.stop + growth
+  }
+}
+
+// For claims: the span overlaps no timeout, and no stretch but the one with that number.
+spec fn Game.is_free_for(self, number: Int, span: Span) -> Bool {
+  (every timeout in @timeouts { not span.overlaps(timeout.span) })
+    and every index, stretch in @stretches {
+      index + 1 == number or not span.overlaps(stretch.span)
+    }
+}
+
+// For claims: since `before`, the team has been charged `amount` more in that end, and that's all.
+spec fn Game.adds_charge_to(self, before: Game, team: Team, end: End, amount: Int) -> Bool {
+  every each_team: Team, first: Int, last: Int {
+    @charged(each_team, first, last) - before.charged(each_team, first, last)
+      == if each_team == team and first <= end <= last { amount } else { 0 }
+  }
+}
+
+// For claims: every allowance but the one that `end` draws on is as it was in `before`.
+spec fn Game.has_other_allowances_of(self, before: Game, end: End) -> Bool {
+  every team: Team, other: End {
+    if other != end and max(other, end) > @rules.ends {
+      @time_left(team, other) == before.time_left(team, other)
+    }
   }
 }
 
@@ -269,16 +339,26 @@ pub fn Game.advance_to(edit self, now: Millis) {
     @has_charges_of(old self)
   }
 
+  // Only an end that's still being played lasts any longer.
+  claim every index, span in old @end_spans {
+    is_current = index + 1 == @end and @phase is not :over
+    @end_spans[index] == if is_current { Span { ..span, stop: @game_time() } } else { span }
+  }
+
   time = now - @started
+  if @phase is not :over { @end_spans[@end - 1].stop = time }
   match @phase {
     :thinking => @stretches[@stretches.size - 1].span.stop = time
-    :timeout if now >= @timeout_ends => {
+    :timeout if now < @timeout_ends => @timeouts[@timeouts.size - 1].span.stop = time
+    :timeout => {
+      restart = @timeout_ends - @started
+      @timeouts[@timeouts.size - 1].span.stop = restart
       interrupted = @stretches[@stretches.size - 1].team
-      span = Span { start: @timeout_ends - @started, stop: time }
+      span = Span { start: restart, stop: time }
       @stretches.push(Stretch { team: interrupted, end: @end, span })
       @phase = :thinking
     }
-    :timeout | :waiting | :stone | :over => {}
+    :waiting | :stone | :over => {}
   }
 
   @now = now
@@ -326,7 +406,10 @@ pub fn Game.call_timeout(edit self, team: Team) {
     @phase is :timeout and @timeout_clock() == @rules.timeout_length
   }
 
-  claim if succeeds { @timeouts == old @timeouts + [Timeout { team, end: @end }] }
+  claim if succeeds {
+    @timeouts == old @timeouts + [Timeout { team, end: @end, span: Span.at(@game_time()) }]
+  }
+
   claim @has_charges_of(old self)
 
   // It costs that team one timeout, and the other team none.
@@ -338,7 +421,7 @@ pub fn Game.call_timeout(edit self, team: Team) {
   if @phase is not :thinking { fail Refusal.no_clock_running }
   if @timeouts_left(team) <= 0 { fail Refusal.no_timeouts_left }
   if @stretches.size >= max_stretches { fail Refusal.game_full }
-  @timeouts.push(Timeout { team, end: @end })
+  @timeouts.push(Timeout { team, end: @end, span: Span.at(@game_time()) })
   @timeout_ends = @now + @rules.timeout_length
   @phase = :timeout
 }
@@ -349,11 +432,13 @@ pub fn Game.finish_end(edit self) {
   claim succeeds == (old @phase is not (:waiting | :over))
   claim if succeeds and old @end < @rules.ends { @phase is :waiting and @end == old @end + 1 }
   claim if succeeds and old @end >= @rules.ends { @phase is :over and @end == old @end }
+  claim @end_spans == old @end_spans + if @end > old @end { [Span.at(@game_time())] } else { [] }
   claim @has_charges_of(old self)
 
   if not @is_mid_end() { fail Refusal.between_ends }
   if @end < @rules.ends {
     @end += 1
+    @end_spans.push(Span.at(@game_time()))
     @phase = :waiting
   } else {
     @phase = :over
@@ -364,6 +449,7 @@ pub fn Game.finish_end(edit self) {
 pub fn Game.tie(edit self) {
   claim succeeds == (old @phase is :over and old @end < max_ends)
   claim if succeeds { @phase is :waiting and @end == old @end + 1 }
+  claim if succeeds { @end_spans == old @end_spans + [Span.at(@game_time())] }
   claim @has_charges_of(old self)
 
   // Both teams start it with the whole allowance, whatever they saved or overspent before.
@@ -378,6 +464,7 @@ pub fn Game.tie(edit self) {
   if @phase is not :over { fail Refusal.ends_remain }
   if @end >= max_ends { fail Refusal.game_full }
   @end += 1
+  @end_spans.push(Span.at(@game_time()))
   @phase = :waiting
 }
 
@@ -392,9 +479,19 @@ pub fn Game.reopen_end(edit self) {
 
   claim @has_charges_of(old self)
 
+  // The end goes on as if it had never been finished, and earlier ones are left alone.
+  claim if succeeds {
+    every index, span in @end_spans {
+      was = old @end_spans[index]
+      span == if index + 1 == @end { Span { ..was, stop: @game_time() } } else { was }
+    }
+  }
+
   if @is_mid_end() { fail Refusal.nothing_to_reopen }
   latest = @stretches.last() else fail Refusal.nothing_to_reopen
   @end = latest.end
+  @end_spans.truncate(@end)
+  @end_spans[@end - 1].stop = @game_time()
   @phase = :stone
 }
 
@@ -444,6 +541,71 @@ pub fn Game.move_stretch(edit self, number: Int, team: Team) {
   @stretches[number - 1].team = team
 }
 
+// Moves one edge of a stretch. A running stretch runs on.
+pub fn Game.retime(edit self, number: Int, edge: Edge, shift: Shift) {
+  spec before = old self
+  claim identical(self, Game { ..before, stretches: @stretches })
+  claim @stretches.size == before.stretches.size
+  claim every index, stretch in before.stretches {
+    if index + 1 != number { @stretches[index] == stretch }
+  }
+
+  // It gets the first refusal that applies. If none does, just that edge moves, by just that much.
+  claim if before.stretches.get(number - 1) is some(was) {
+    start = was.span.start + if edge is :start { shift } else { 0 }
+    stop = was.span.stop + if edge is :stop { shift } else { 0 }
+    bounds = before.end_spans[was.end - 1]
+    if edge is :stop and before.phase is :thinking and number == before.stretches.size {
+      fails :still_running
+    } else if stop < start {
+      fails :negative_length
+    } else if start < bounds.start or stop > bounds.stop {
+      fails :outside_end
+    } else if not before.is_free_for(number, Span { start, stop }) {
+      fails :overlap
+    } else {
+      succeeds and @stretches[number - 1] == Stretch { ..was, span: Span { start, stop } }
+    }
+  } else {
+    fails :no_such_stretch
+  }
+
+  // The team's time changes by exactly the difference, and only in that end's allowance.
+  claim if succeeds {
+    was = before.stretches[number - 1]
+    @adds_charge_to(before, was.team, was.end, if edge is :stop { shift } else { -shift })
+  }
+
+  claim if succeeds {
+    @has_other_allowances_of(before, before.stretches[number - 1].end)
+  }
+
+  if not (1 <= number <= @stretches.size) { fail Refusal.no_such_stretch }
+  if edge is :stop and @is_running(number) { fail Refusal.still_running }
+  stretch = @stretches[number - 1]
+  (start, stop) = match edge {
+    :start => (stretch.span.start + shift, Int(stretch.span.stop))
+    :stop => (Int(stretch.span.start), stretch.span.stop + shift)
+  }
+
+  if stop < start { fail Refusal.negative_length }
+  if not @end_spans[stretch.end - 1].holds(start, stop) { fail Refusal.outside_end }
+  span = Span { start, stop }
+  if @would_overlap(number, span) { fail Refusal.overlap }
+  @stretches[number - 1].span = span
+}
+
+// Whether a timeout or another stretch is in the way of giving stretch `number` that span.
+fn Game.would_overlap(self, number: Int, span: Span) -> Bool {
+  claim result == not @is_free_for(number, span)
+
+  for index, stretch in @stretches {
+    if index + 1 != number and span.overlaps(stretch.span) { return true }
+  }
+
+  @timeouts.any(timeout => span.overlaps(timeout.span))
+}
+
 // ## Rules about two calls
 // Nothing calls these. They're here to be proved.
 
@@ -467,6 +629,15 @@ pub fn moving_back_undoes_a_move(game: Game, number: Int, team: Team) -> Bool {
   var changed = copy game
   changed.move_stretch(number, team) catch _ { return true }
   changed.move_stretch(number, game.stretches[number - 1].team) catch _ { return false }
+  changed == game
+}
+
+pub fn shifting_back_undoes_a_retime(game: Game, number: Int, edge: Edge, shift: Shift) -> Bool {
+  claim result
+
+  var changed = copy game
+  changed.retime(number, edge, shift) catch _ { return true }
+  changed.retime(number, edge, -shift) catch _ { return false }
   changed == game
 }
 

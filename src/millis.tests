@@ -16,3 +16,16 @@ test "times that are too long are refused" {
 }
 
 test "a time reads back as it was written" (time: Millis) { expect parse(format(time)) == time }
+
+expect parse_shift("-0:10") == -10_000
+expect parse_shift("+0:02.5") == 2_500
+
+test "a shift has one sign, and isn't zero" {
+  text = each("", "+", "-", "0:01", "+0:00", "-0:00.000", "--0:01", "+-0:01", "-+0:01", "++0:01")
+  expect parse_shift(text) is none
+}
+
+test "any time but zero is a shift in each direction" (time: Millis) {
+  if time == 0 { return }
+  expect parse_shift("+{format(time)}") == time and parse_shift("-{format(time)}") == -time
+}

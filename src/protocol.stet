@@ -1,6 +1,6 @@
 // Turns lines into requests, and a game into the lines that describe it. README.md lists them all.
-import ./game { End, Game, Length, Rules, Team }
-import ./millis { Millis }
+import ./game { Edge, End, Game, Length, Rules, Team }
+import ./millis { Millis, Shift }
 import ./refusal { Refusal }
 
 pub type Request = status | log | login(token: Text) | command(Command)
@@ -17,6 +17,7 @@ pub type Command =
   | tie
   | reopen
   | move(stretch: Int, team: Team)
+  | retime(stretch: Int, edge: Edge, shift: Shift)
 
 // For claims: these words are a way to ask for that request. Times and settings are left to tests.
 spec fn asks_for(words: [Str], request: Request) -> Bool {
@@ -35,6 +36,11 @@ spec fn asks_for(words: [Str], request: Request) -> Bool {
     :command(:reopen) => words is ["reopen"]
     :command(:move(number, team)) => {
       words is ["move", digits, name] and digits.parse_digits(10) == number and name == team.name
+    }
+    :command(:retime(number, edge, _)) => {
+      words is ["retime", digits, name, _]
+        and digits.parse_digits(10) == number
+        and name == edge.name
     }
   }
 }
@@ -62,6 +68,7 @@ pub fn parse(line: [u8]) -> Request {
     "tie" => alone(:command(:tie), arguments)
     "reopen" => alone(:command(:reopen), arguments)
     "move" => parse_move(arguments)
+    "retime" => parse_retime(arguments)
     else => fail Refusal.unknown_command
   }
 
@@ -86,6 +93,12 @@ fn parse_advance(arguments: [Str]) -> Request? {
 fn parse_move(arguments: [Str]) -> Request? {
   [number, team] = arguments else return none
   :command(:move(try number.parse_digits(10), try Team.from_name(team)))
+}
+
+fn parse_retime(arguments: [Str]) -> Request? {
+  [digits, edge, shift] = arguments else return none
+  number = try digits.parse_digits(10)
+  :command(:retime(number, try Edge.from_name(edge), try millis.parse_shift(shift)))
 }
 
 fn parse_new(arguments: [Str]) -> Request? {

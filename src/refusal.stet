@@ -17,4 +17,8 @@ pub type Refusal =
   | nothing_to_reopen  // An end is being played, or none has been.
   | no_such_stretch    // The game has no stretch with that number.
   | already_charged    // The stretch is charged to that team already.
+  | still_running      // The running stretch has no stop to move.
+  | negative_length    // The stretch would stop before it starts.
+  | outside_end        // The stretch wouldn't lie wholly in its end.
+  | overlap            // The stretch would overlap another, or a timeout.
   | game_full          // The game has reached a quota.

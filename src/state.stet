@@ -63,6 +63,7 @@ spec fn after_rule(game: Game, command: Command) -> Game fails Refusal {
     :tie => after.tie()
     :reopen => after.reopen_end()
     :move(number, team) => after.move_stretch(number, team)
+    :retime(number, edge, shift) => after.retime(number, edge, shift)
     :new(_) | :clear | :advance(_) => {}
   }
 
@@ -122,10 +123,15 @@ pub fn State.run(edit self, command: Command, real_time: Millis) {
     @game is some(game) and game.rules == was.rules and game.keeps_stretches_of(was)
   }
 
+  // Only `retime` moves an edge of a stretch.
+  claim if command is not :retime(_, _, _) and before.game is some(was) and @game is some(game) {
+    game.keeps_edges_of(was)
+  }
+
   // Short of a correction, a team is charged just for its thinking up to this instant. So the time
   // before a command never goes to the team whose clock it starts.
   claim if succeeds
-      and command is not :move(_, _)
+      and command is not (:move(_, _) | :retime(_, _, _))
       and before.game is some(was)
       and @game is some(game) {
     game.now == @now(real_time) and every team: Team, first: Int, last: Int {
@@ -154,6 +160,8 @@ pub fn State.run(edit self, command: Command, real_time: Millis) {
     :tie => @game = @edited_game(now, game => game.tie())
     :reopen => @game = @edited_game(now, game => game.reopen_end())
     :move(stretch, team) => @game = @edited_game(now, game => game.move_stretch(stretch, team))
+    :retime(stretch, edge, shift) =>
+      @game = @edited_game(now, game => game.retime(stretch, edge, shift))
   }
 }
 

@@ -1,0 +1,23 @@
+// Spans of game time, which counts from `new`.
+must only panic explicitly
+
+import ./millis { Millis }
+
+pub data Span { start: Millis, stop: Millis } where start <= stop
+
+// The span of something that is just beginning.
+pub fn Span.at(time: Millis) -> Span { Span { start: time, stop: time } }
+
+pub fn Span.length(self) -> Millis { @stop - @start }
+
+// For claims: the millisecond that begins at `moment` is part of the span.
+pub spec fn Span.covers(self, moment: Int) -> Bool { @start <= moment < @stop }
+
+// Spans may touch, and one of no length overlaps nothing.
+pub fn Span.overlaps(self, other: Span) -> Bool {
+  claim result == any moment: Int { @covers(moment) and other.covers(moment) }
+
+  max(@start, other.start) < min(@stop, other.stop)
+}
+
+pub fn Span.holds(self, start: Int, stop: Int) -> Bool { @start <= start and stop <= @stop }
