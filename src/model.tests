@@ -13,6 +13,7 @@ fn follow(edit game: Game, step: Step) -> Bool {
       :tie => game.tie()
       :reopen => game.reopen_end()
       :move(number, team) => game.move_stretch(number, team)
+      :retime(number, edge, shift) => game.retime(number, edge, shift)
     }
   } catch _ {
     return false
@@ -34,6 +35,8 @@ test "a game agrees with the timekeeper" (later_ends: Few, timeouts: Few, extra_
     expect is_accepted == keeper.follow(step)
     expect is_accepted or game == before
 
+    expect game.stretches.map(stretch => (Int(stretch.span.start), Int(stretch.span.length())))
+      == keeper.entries.map(entry => (entry.start, entry.ticks))
     expect game.end == min(keeper.ends_finished + 1, keeper.ends_allowed)
     expect game.timeout_clock() == keeper.timeout_ticks
     for team in Team.all {

@@ -37,6 +37,8 @@ fn Line.spelled(self) -> Text {
     :play(:tie) => "tie"
     :play(:reopen) => "reopen"
     :play(:move(number, team)) => "move {number} {team.name}"
+    :play(:retime(number, edge, shift)) =>
+      "retime {number} {edge.name} {if shift > 0 { "+" } else { "" }}{clock_face(shift)}"
   }
 }
 
@@ -60,7 +62,7 @@ fn expected_status(keeper: Timekeeper) -> Text {
 }
 
 fn expected_log(keeper: Timekeeper) -> Text {
-  var lines = "ok stretches={keeper.entries.size} now={clock_face(keeper.ticks)}"
+  var lines = "ok stretches={keeper.entries.size} now={clock_face(keeper.tape.size)}"
   for number in 1..=keeper.entries.size {
     entry = keeper.entries[number - 1]
     lines.add("\nstretch={number} end={entry.end} team={entry.team.name}")
@@ -73,7 +75,7 @@ fn expected_log(keeper: Timekeeper) -> Text {
 }
 
 // Why the timekeeper refused a step.
-fn expected_refusal(keeper: Timekeeper, step: Step) -> Str {
+fn expected_refusal(keeper: Timekeeper, step: Step) -> Text {
   match step {
     :think(_) => if keeper.is_running { "already_thinking" } else { "game_over" }
     :throw => "no_clock_running"
@@ -83,6 +85,8 @@ fn expected_refusal(keeper: Timekeeper, step: Step) -> Str {
     :reopen => "nothing_to_reopen"
     :move(number, _) if 1 <= number <= keeper.entries.size => "already_charged"
     :move(_, _) => "no_such_stretch"
+    :retime(number, edge, shift) =>
+      keeper.retime_refusal(number, edge, shift) else panic("a retime is refused for a reason")
     :pass(_) => panic("the timekeeper always lets time pass")
   }
 }

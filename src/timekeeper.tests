@@ -1,7 +1,8 @@
 // The model that tests compare with: a timekeeper who has real countdown clocks, and moves them one
-// tick at a time. The timekeeper calls none of the game's code.
+// tick at a time, and marks on a tape what each tick went to. The timekeeper calls none of the
+// game's code.
 import sim
-import ./game { Team }
+import ./game { Edge, Team }
 
 pub type Few = Int where 0 <= it <= 2
 
@@ -13,6 +14,7 @@ pub type Step =
   | tie
   | reopen
   | move(Int, Team)
+  | retime(Int, Edge, Int)
   | pass(Int)
 
 pub const regular_time = 40
@@ -22,6 +24,11 @@ pub const timeout_length = 4
 // A card has one team's allowances for regular play, which is period 0, or for one extra end.
 pub data Card { time: Int, timeouts: Int }
 pub data Entry { team: Team, end: Int, period: Int, start: Int, ticks: Int = 0 }
+
+type Use = nothing | timeout | entry(Int)
+
+// One tick on the tape. Those after the last end are in none.
+data Mark { end: Int?, use: Use }
 
 pub data Timekeeper {
   regular_ends: Int,
@@ -33,7 +40,8 @@ pub data Timekeeper {
   is_in_play: Bool = false,
   is_running: Bool = false,
   timeout_ticks: Int = 0,
-  ticks: Int = 0,
+  tape: List<Mark> = [],
+  last_finish: Int = 0,  // how long the tape was at the latest `end`
 }
 
 pub fn Timekeeper.new(ends: Int, timeouts: Int, extra_timeouts: Int) -> Timekeeper {
@@ -59,25 +67,69 @@ fn Timekeeper.stop(edit self) {
 
 fn Timekeeper.start(edit self, team: Team) {
   @stop()
-  @entries.push(Entry { team, end: @ends_finished + 1, period: @period(), start: @ticks })
+  @entries.push(Entry { team, end: @ends_finished + 1, period: @period(), start: @tape.size })
   @is_running = true
   @is_in_play = true
 }
 
+fn Timekeeper.is_over(self) -> Bool { @ends_finished == @ends_allowed }
+
 pub fn Timekeeper.tick(edit self) {
-  @ticks += 1
+  end: Int? = if @is_over() { none } else { @ends_finished + 1 }
   if @is_running {
+    @tape.push(Mark { end, use: :entry(@entries.size) })
     @entries[@entries.size - 1].ticks += 1
     @card(@period(), @latest_team()).time -= 1
   } else if @timeout_ticks > 0 {
+    @tape.push(Mark { end, use: :timeout })
     @timeout_ticks -= 1
     if @timeout_ticks == 0 { @start(@latest_team()) }
+  } else {
+    @tape.push(Mark { end, use: :nothing })
   }
+}
+
+// An entry's first tick, and the one after its last, if an edge were moved.
+fn Entry.shifted(self, edge: Edge, shift: Int) -> (Int, Int) {
+  match edge {
+    :start => (@start + shift, @start + @ticks)
+    :stop => (@start, @start + @ticks + shift)
+  }
+}
+
+pub fn Timekeeper.retime_refusal(self, number: Int, edge: Edge, shift: Int) -> Text? {
+  entry = @entries.get(number - 1) else return "no_such_stretch"
+  if edge is :stop and @is_running and number == @entries.size { return "still_running" }
+  (start, stop) = entry.shifted(edge, shift)
+  if stop < start { return "negative_length" }
+  if start < 0 or stop > @tape.size { return "outside_end" }
+  marks = @tape[start..stop]
+  if marks.any(mark => mark.end != entry.end) { return "outside_end" }
+  if marks.any(mark => mark.use != :nothing and mark.use != :entry(number)) { return "overlap" }
+  none
+}
+
+// Rubs an entry's ticks off the tape and marks these, with a refund or a charge for each.
+fn Timekeeper.redraw(edit self, number: Int, start: Int, stop: Int) {
+  entry = @entries[number - 1]
+  for tick in 0..@tape.size {
+    if @tape[tick].use == :entry(number) {
+      @tape[tick].use = :nothing
+      @card(entry.period, entry.team).time += 1
+    }
+
+    if start <= tick < stop {
+      @tape[tick].use = :entry(number)
+      @card(entry.period, entry.team).time -= 1
+    }
+  }
+
+  @entries[number - 1] = Entry { ..entry, start, ticks: stop - start }
 }
 
 // Returns false if the step is refused.
 pub fn Timekeeper.follow(edit self, step: Step) -> Bool {
-  is_over = @ends_finished == @ends_allowed
+  is_over = @is_over()
   match step {
     :pass(ticks) => for _ in 0..ticks { @tick() }
     :think(team) if not is_over and not (@is_running and @latest_team() == team) => @start(team)
@@ -91,6 +143,7 @@ pub fn Timekeeper.follow(edit self, step: Step) -> Bool {
       @stop()
       @is_in_play = false
       @ends_finished += 1
+      @last_finish = @tape.size
     }
     :tie if is_over => {
       @ends_allowed += 1
@@ -98,6 +151,7 @@ pub fn Timekeeper.follow(edit self, step: Step) -> Bool {
     }
     :reopen if not @is_in_play and @ends_finished > 0 => {
       @ends_allowed = max(@regular_ends, @ends_finished)
+      for tick in @last_finish..@tape.size { @tape[tick].end = @ends_finished }
       @ends_finished -= 1
       @is_in_play = true
     }
@@ -107,15 +161,24 @@ pub fn Timekeeper.follow(edit self, step: Step) -> Bool {
       @card(entry.period, team).time -= entry.ticks
       @entries[number - 1].team = team
     }
+    :retime(number, edge, shift) if @retime_refusal(number, edge, shift) is none => {
+      (start, stop) = @entries[number - 1].shifted(edge, shift)
+      @redraw(number, start, stop)
+    }
     else => return false
   }
 
   true
 }
 
+// Most are small, so that they land on an edge or just past it.
+fn any_shift() -> Int {
+  [-1, 1][Sim.below(2)] * (1 + Sim.below([1, 4, 20][Sim.below(3)]))
+}
+
 pub fn any_step(stretches: Size) -> Step {
   team = Team.all[Sim.below(2)]
-  match Sim.below(12) {
+  match Sim.below(16) {
     0 | 1 => :think(team)
     2 => :throw
     3 => :timeout(team)
@@ -123,6 +186,8 @@ pub fn any_step(stretches: Size) -> Step {
     5 => :tie
     6 => :reopen
     7 | 8 => :move(Sim.below(stretches + 2), team)
+    9 | 10 => :retime(Sim.below(stretches + 2), Edge.all[Sim.below(2)], any_shift())
+    11 | 12 => :retime(max(stretches - Sim.below(3), 0), Edge.all[Sim.below(2)], any_shift())
     else => :pass(Sim.below(9))
   }
 }
