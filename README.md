@@ -42,6 +42,7 @@ A request is one line of lower-case words. A TEAM is `red` or `yellow`, and a TI
 | `log` | Lists the stretches: `ok stretches=N now=TIME`, then N lines like `stretch=2 end=1 team=red length=1:30.000 start=29:00.000 stop=30:30.000`. A running stretch has `stop=none` |
 | `move N TEAM` | Charges stretch N to that team in place of the other |
 | `retime N start SHIFT`, `retime N stop SHIFT` | Moves that edge of stretch N. SHIFT is `-TIME` for earlier or `+TIME` for later, and isn't zero |
+| `insert TEAM START STOP` | Records thinking that no clock caught, between two game times. STOP is after START. The new stretch takes the next number, and belongs to the end that it lies in |
 | `clear` | Discards the game, so that `new` can set up another |
 | `advance TIME` | Moves a manual clock forward |
 
@@ -52,7 +53,7 @@ A refusal is `error` and one of the words in [src/refusal.stet](src/refusal.stet
 | `end`, `extra` | The current or coming end, and which extra end that is, or 0 |
 | `phase` | `waiting` for the end to begin, `thinking`, `stone`, `timeout` or `over` |
 | `running` | The team whose clock runs, or `none` |
-| `stretch` | The latest stretch's number |
+| `stretch` | The number of the stretch whose clock started last, which is never an inserted one |
 | `red`, `yellow` | The time left in regular play, or in this extra end. It's negative for a team that has gone over |
 | `timeout` | What's left of the current timeout |
 | `red_timeouts`, `yellow_timeouts` | How many more the team may call |

@@ -60,6 +60,90 @@ test "a late think" {
   })
 }
 
+test "a missed throw, so that red's clock ran through yellow's turn" {
+  with_game(() => {
+    _ = play(["think red", "advance 1:15", "throw", "advance 0:25", "think red", "advance 0:05"])
+    expect_shown(["retime 1 stop -0:55"], "red=0:35.000 out=none")
+    _ = play(["insert yellow 0:45 1:15"])
+    expect_shown(["advance 0:02"], "running=red stretch=2 red=0:33.000 yellow=0:30.000")
+    expect last_log_line()
+      == "stretch=3 end=1 team=yellow length=0:30.000 start=0:45.000 stop=1:15.000"
+    expect_shown(["move 3 red"], "running=red stretch=2 red=0:03.000 yellow=1:00.000")
+    expect_shown(["move 2 yellow"], "running=yellow stretch=2 red=0:10.000 yellow=0:53.000")
+    expect_shown(["retime 3 stop +0:25"], "red=-0:15.000 out=red")
+    expect_refused(["insert red 0:19.999 0:30"], "overlap")
+  })
+}
+
+test "corrections during a timeout" {
+  with_game(() => {
+    _ = play(["think red", "advance 0:20", "timeout red", "advance 0:10"])
+    expect_refused(["retime 1 stop +0:01", "insert yellow 0:25 0:30"], "overlap")
+    expect_shown(
+      ["retime 1 stop -0:08", "insert yellow 0:12 0:20"],
+      "phase=timeout running=none stretch=1 red=0:48.000 yellow=0:52.000 timeout=0:50.000",
+    )
+    expect_shown(["advance 0:55"], "running=red stretch=3 red=0:43.000 yellow=0:52.000")
+    expect_refused(["retime 3 start -0:00.001"], "overlap")
+  })
+}
+
+test "the edges of an end" {
+  with_game(() => {
+    _ = play(["think red", "advance 0:10", "throw", "advance 0:20", "end", "advance 0:30"])
+    expect_refused(["retime 1 stop +0:20.001", "insert yellow 0:40 0:50"], "outside_end")
+    _ = play(["reopen"])
+    expect_shown(["insert yellow 0:40 0:50"], "end=1 phase=stone stretch=1 yellow=0:50.000")
+    expect pick(last_log_line(), "stretch end") == "2 1"
+    expect_refused(["retime 2 stop +0:10.001", "retime 1 start -0:00.001"], "outside_end")
+  })
+}
+
+test "corrections during an extra end" {
+  with_game(() => {
+    _ = play(["think red", "advance 0:10", "end", "think yellow", "advance 1:05", "throw"])
+    _ = play(["advance 0:25", "end", "advance 1:00", "tie", "advance 0:10", "think red"])
+    clocks = "red=0:26.000 yellow=0:30.000"
+    expect_shown(["advance 0:04"], "{clocks} out=yellow")
+    expect_shown(["retime 2 stop -0:25"], "{clocks} out=none")
+    expect_shown(["insert red 0:50 1:40"], "{clocks} out=red")
+    expect_shown(["retime 4 stop -0:00.001"], "{clocks} out=none")
+    expect_refused(["insert yellow 1:50 2:00", "retime 3 start -0:10.001"], "outside_end")
+    expect_shown(["retime 3 start -0:10"], "red=0:16.000")
+  })
+}
+
+test "a clock that should never have run, and refusals" {
+  with_game(() => {
+    _ = play(["think red", "advance 0:10", "throw"])
+    expect_shown(["retime 1 stop -0:10"], "stretch=1 red=1:00.000")
+    expect_shown(["advance 0:05", "insert yellow 0:00 0:15"], "yellow=0:45.000")
+    expect_refused(["retime 1 stop +0:01"], "overlap")
+    expect_refused(["retime 3 stop -0:01"], "no_such_stretch")
+    expect_refused(["retime 1 stop 0:01", "retime 1 stop +0:00"], "bad_arguments")
+    expect_refused(["retime 1 middle +0:01", "insert red 0:05 0:05"], "bad_arguments")
+    expect send("scoreboard", "retime 2 stop -0:01") == "error not_operator"
+  })
+}
+
+test "`reopen` goes back to the latest stretch's end, and not to an inserted one's" {
+  with_game(() => {
+    _ = play(["advance 0:10", "think red", "end", "think yellow", "end", "insert red 0:00 0:10"])
+    expect_shown(["reopen"], "end=2 phase=stone stretch=2")
+  })
+}
+
+test "when operators insert the same thinking at once, it's charged once" {
+  with_game(() => {
+    _ = play(["advance 0:10", "think red"])
+    for i in 0..3 { log_in("operator-{i}") }
+    line = "insert yellow 0:00 0:10"
+    replies = simulate(only: [], () => tasks.map_index(3, i => send("operator-{i}", line)))
+    expect replies.count(reply => reply == "error overlap") == 2
+    expect pick(status(), "yellow") == "0:50.000"
+  })
+}
+
 test "a timeout holds just the time that it ran" {
   with_game(() => {
     _ = play(["think red", "timeout red", "advance 0:10", each("think yellow", "think red")])

@@ -5,7 +5,7 @@ must only panic explicitly
 
 import ./millis { Millis, Shift }
 import ./refusal { Refusal }
-import ./span { Span }
+import ./span { NonemptySpan, Span }
 
 // These quotas are far beyond any real game, which has about 16 stretches in each of 10 ends.
 pub const max_ends = 100  // This counts extra ends too.
@@ -48,9 +48,9 @@ data Timeout { team: Team, end: End, span: Span }
 
 pub type Phase =
   | waiting   // The end hasn't begun.
-  | thinking  // The last stretch is still growing.
+  | thinking  // The latest stretch is still growing.
   | stone     // A stone has been thrown.
-  | timeout   // The last stretch was interrupted.
+  | timeout   // The latest stretch was interrupted.
   | over      // The last end is over, unless the operator declares a tie.
 
 pub type Game {
@@ -60,16 +60,18 @@ pub type Game {
   pub readonly end: End = 1,
   pub readonly phase: Phase = :waiting,
   pub readonly stretches: List<Stretch> = [],
+  pub readonly latest: Size = 0,  // the number of the stretch whose clock started last, or 0
   timeouts: List<Timeout> = [],
   timeout_ends: Int = 0,                 // when the latest timeout is up
   end_spans: List<Span> = [Span.at(0)],  // how long each end has lasted, up to the current one
 }
   claim @started <= @now
+  claim @latest <= @stretches.size
 
   // Whatever is still going on reaches to now.
   claim @end_spans.size == @end
   claim if @phase is not :over { @end_spans[@end - 1].stop == @game_time() }
-  claim if @phase is :thinking { @stretches.last()?.span.stop == @game_time() }
+  claim if @phase is :thinking { @latest_stretch()?.span.stop == @game_time() }
   claim if @phase is :timeout { @timeouts.last()?.span.stop == @game_time() }
 
   // Nothing reaches past now, and ends follow one another.
@@ -80,16 +82,14 @@ pub type Game {
   }
 
   // Each stretch lies in its end, and overlaps no other stretch and no timeout.
-  claim every stretch in @stretches {
-    stretch.end <= @end and @end_spans[stretch.end - 1].holds(stretch.span.start, stretch.span.stop)
-  }
+  claim every stretch in @stretches { @lies_in(stretch.span, stretch.end) }
   claim every index, stretch in @stretches { @is_free_for(index + 1, stretch.span) }
 
   // Between them, the teams are never charged for more time than has passed.
   claim @stretches.sum(stretch => stretch.span.length()) <= @now - @started
   claim @stretches.size <= max_stretches
   claim every stretch in @stretches { stretch.end <= @latest_end_played() }
-  claim (@stretches.last()?.end else 0) == @latest_end_played()
+  claim (@latest_stretch()?.end else 0) == @latest_end_played()
   claim if @phase is :over { @end >= @rules.ends }
 
   // No team has more timeouts, or longer ones, than the operator allowed.
@@ -133,9 +133,12 @@ pub type Game {
   claim every method except [move_stretch] {
     every index, stretch in old @stretches { @stretches[index].team == stretch.team }
   }
-  claim every method except [advance_to, think, move_stretch, retime] {
+  claim every method except [advance_to, think, move_stretch, retime, insert] {
     @stretches == old @stretches
   }
+
+  // A stretch becomes the latest only when its clock starts.
+  claim every method except [advance_to, think] { @latest == old @latest }
 
 pub fn Game.new(rules: Rules, now: Millis) -> Game {
   claim result.rules == rules and result.stretches.is_empty() and result.phase is :waiting
@@ -157,12 +160,12 @@ pub spec fn Game.charged(self, team: Team, first: Int, last: Int) -> Int {
 
 // For claims: the team's clock runs.
 pub spec fn Game.is_thinking(self, team: Team) -> Bool {
-  @phase is :thinking and @stretches.last() is some(last) and last.team == team
+  @phase is :thinking and @latest_stretch()?.team == team
 }
 
 // For claims: how long the team will think between now and `later`, if no command comes.
 pub spec fn Game.thinks_for(self, team: Team, later: Int) -> Int {
-  if @stretches.last()?.team != team { return 0 }
+  if @latest_stretch()?.team != team { return 0 }
   match @phase {
     :thinking => later - @now
     :timeout => max(later - @timeout_ends, 0)
@@ -191,7 +194,7 @@ pub spec fn Game.keeps_stretches_of(self, before: Game) -> Bool {
 // For claims: each stretch of `before` has kept its start, and its stop unless it was running.
 pub spec fn Game.keeps_edges_of(self, before: Game) -> Bool {
   @stretches.size >= before.stretches.size and every index, stretch in before.stretches {
-    was_running = before.phase is :thinking and index == before.stretches.size - 1
+    was_running = before.phase is :thinking and index + 1 == before.latest
     growth = if was_running { @now - before.now } else { 0 }
     span = @stretches[index].span
     span.start == stretch.span.start and span.stop == stretch.span.stop + growth
@@ -209,6 +212,13 @@ spec fn Game.keeps_timeouts_of(self, before: Game) -> Bool {
       and kept.span.start == timeout.span.start
       and kept.span.stop == timeout.span.stop + growth
   }
+}
+
+// For claims: the span lies wholly in that end.
+spec fn Game.lies_in(self, span: Span, end: Int) -> Bool {
+  @end_spans.get(end - 1) is some(bounds)
+    and bounds.start <= span.start
+    and span.stop <= bounds.stop
 }
 
 // For claims: the span overlaps no timeout, and no stretch but the one with that number.
@@ -236,24 +246,24 @@ spec fn Game.has_other_allowances_of(self, before: Game, end: End) -> Bool {
   }
 }
 
-// For claims: the end that the last stretch was in, or 0.
+// For claims: the end that the latest stretch was in, or 0.
 spec fn Game.latest_end_played(self) -> Int {
   if @phase is :waiting { @end - 1 } else { @end }
 }
+
+pub fn Game.latest_stretch(self) -> Stretch? { @stretches.get(@latest - 1) }
 
 fn Game.is_mid_end(self) -> Bool { @phase is not (:waiting | :over) }
 
 pub fn Game.game_time(self) -> Millis { @now - @started }
 
 // Whether the stretch with that number is still growing.
-pub fn Game.is_running(self, number: Int) -> Bool {
-  @phase is :thinking and number == @stretches.size
-}
+pub fn Game.is_running(self, number: Int) -> Bool { @phase is :thinking and number == @latest }
 
 pub fn Game.running(self) -> Team? {
   claim every team: Team { (result == team) == @is_thinking(team) }
 
-  if @phase is :thinking { @stretches[@stretches.size - 1].team } else { none }
+  if @phase is :thinking { @stretches[@latest - 1].team } else { none }
 }
 
 // What's left of the allowance that `end` draws on. It's negative if the team has gone over.
@@ -320,12 +330,14 @@ pub fn Game.advance_to(edit self, now: Millis) {
 
   // Time alone never stops a clock, and starts one only at the end of a timeout.
   claim if old @phase is :timeout and now >= old @timeout_ends {
-    @phase is :thinking and @stretches.size == old @stretches.size + 1
+    @phase is :thinking
+      and @stretches.size == old @stretches.size + 1
+      and @latest == @stretches.size
   } else {
-    @phase == old @phase and @stretches.size == old @stretches.size
+    @phase == old @phase and @stretches.size == old @stretches.size and @latest == old @latest
   }
 
-  claim @stretches.last()?.team == (old @stretches).last()?.team
+  claim @latest_stretch()?.team == (old self).latest_stretch()?.team
 
   // The two clocks never both move.
   claim @charged(:red, 1, max_ends) == (old self).charged(:red, 1, max_ends)
@@ -348,14 +360,15 @@ pub fn Game.advance_to(edit self, now: Millis) {
   time = now - @started
   if @phase is not :over { @end_spans[@end - 1].stop = time }
   match @phase {
-    :thinking => @stretches[@stretches.size - 1].span.stop = time
+    :thinking => @stretches[@latest - 1].span.stop = time
     :timeout if now < @timeout_ends => @timeouts[@timeouts.size - 1].span.stop = time
     :timeout => {
       restart = @timeout_ends - @started
       @timeouts[@timeouts.size - 1].span.stop = restart
-      interrupted = @stretches[@stretches.size - 1].team
+      interrupted = @stretches[@latest - 1].team
       span = Span { start: restart, stop: time }
       @stretches.push(Stretch { team: interrupted, end: @end, span })
+      @latest = @stretches.size
       @phase = :thinking
     }
     :waiting | :stone | :over => {}
@@ -372,7 +385,7 @@ pub fn Game.think(edit self, team: Team) {
     == (old @phase is not :over
       and not (old self).is_thinking(team)
       and old @stretches.size < max_stretches)
-  claim if succeeds { @is_thinking(team) }
+  claim if succeeds { @is_thinking(team) and @latest == @stretches.size }
   claim if succeeds {
     @stretches == old @stretches + [Stretch { team, end: @end, span: Span.at(@game_time()) }]
   }
@@ -383,6 +396,7 @@ pub fn Game.think(edit self, team: Team) {
   if @running() == team { fail Refusal.already_thinking }
   if @stretches.size >= max_stretches { fail Refusal.game_full }
   @stretches.push(Stretch { team, end: @end, span: Span.at(@game_time()) })
+  @latest = @stretches.size
   @phase = :thinking
 }
 
@@ -488,7 +502,7 @@ pub fn Game.reopen_end(edit self) {
   }
 
   if @is_mid_end() { fail Refusal.nothing_to_reopen }
-  latest = @stretches.last() else fail Refusal.nothing_to_reopen
+  latest = @latest_stretch() else fail Refusal.nothing_to_reopen
   @end = latest.end
   @end_spans.truncate(@end)
   @end_spans[@end - 1].stop = @game_time()
@@ -555,7 +569,7 @@ pub fn Game.retime(edit self, number: Int, edge: Edge, shift: Shift) {
     start = was.span.start + if edge is :start { shift } else { 0 }
     stop = was.span.stop + if edge is :stop { shift } else { 0 }
     bounds = before.end_spans[was.end - 1]
-    if edge is :stop and before.phase is :thinking and number == before.stretches.size {
+    if edge is :stop and before.phase is :thinking and number == before.latest {
       fails :still_running
     } else if stop < start {
       fails :negative_length
@@ -593,6 +607,41 @@ pub fn Game.retime(edit self, number: Int, edge: Edge, shift: Shift) {
   span = Span { start, stop }
   if @would_overlap(number, span) { fail Refusal.overlap }
   @stretches[number - 1].span = span
+}
+
+// Records thinking that no clock caught. The new stretch takes the next number.
+pub fn Game.insert(edit self, team: Team, span: NonemptySpan) {
+  spec before = old self
+  spec number = before.stretches.size + 1
+  claim identical(self, Game { ..before, stretches: @stretches })
+
+  // It gets the first refusal that applies.
+  claim if not any end in 1..=before.latest_end_played() { before.lies_in(span, end) } {
+    fails :outside_end
+  } else if not before.is_free_for(number, span) {
+    fails :overlap
+  } else if number + (if before.phase is :timeout { 1 } else { 0 }) > max_stretches {
+    fails :game_full
+  } else {
+    succeeds
+  }
+
+  // It belongs to the end that it lies in, and only that end's allowance pays for it.
+  claim if succeeds {
+    end = @stretches[number - 1].end
+    @stretches == before.stretches + [Stretch { team, end, span }]
+      and before.lies_in(span, end)
+      and @adds_charge_to(before, team, end, span.stop - span.start)
+  }
+
+  claim if succeeds { @has_other_allowances_of(before, @stretches[number - 1].end) }
+
+  played = @end_spans[..@latest_stretch()?.end else 0]
+  index = played.find_where(end => end.holds(span.start, span.stop)) else fail Refusal.outside_end
+  if @would_overlap(@stretches.size + 1, span) { fail Refusal.overlap }
+  reserved = if @phase is :timeout { 1 } else { 0 }  // for the stretch that follows it
+  if @stretches.size + reserved >= max_stretches { fail Refusal.game_full }
+  @stretches.push(Stretch { team, end: index + 1, span })
 }
 
 // Whether a timeout or another stretch is in the way of giving stretch `number` that span.

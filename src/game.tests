@@ -204,3 +204,24 @@ test "a correction that's repeated, or names no stretch, is refused" {
   expect game.move_stretch(1, :yellow) fails :already_charged
   expect game.move_stretch(each(0, 5, Int.min_value()), :red) fails :no_such_stretch
 }
+
+test "an insert leaves room for the stretch that follows a timeout" {
+  var game = Game(rules, 0)
+  game.pass(10)
+  for _ in 0..4_997 { game.shot(:red, 0) }
+  game.think(:red)
+  game.call_timeout(:red)
+  game.insert(:yellow, Span { start: 0, stop: 1 })
+  expect game.insert(:yellow, Span { start: 1, stop: 2 }) fails :game_full
+  expect game.insert(:yellow, Span { start: 0, stop: 2 }) fails :overlap
+  if each(true, false) {
+    game.pass(50)
+    expect game.running() == :red and game.latest == 5_000
+  } else {
+    game.throw()
+    game.insert(:yellow, Span { start: 1, stop: 2 })
+  }
+
+  expect game.stretches.size == 5_000
+  expect game.insert(:yellow, Span { start: 2, stop: 3 }) fails :game_full
+}

@@ -1,5 +1,6 @@
 // Compares a Game with the timekeeper.
 import ./game { Game, Rules, Team }
+import ./span { Span }
 import ./timekeeper { Few, Step, Timekeeper, any_step, extra_time, regular_time, timeout_length }
 
 fn follow(edit game: Game, step: Step) -> Bool {
@@ -14,6 +15,7 @@ fn follow(edit game: Game, step: Step) -> Bool {
       :reopen => game.reopen_end()
       :move(number, team) => game.move_stretch(number, team)
       :retime(number, edge, shift) => game.retime(number, edge, shift)
+      :insert(team, start, stop) => game.insert(team, Span { start, stop })
     }
   } catch _ {
     return false
@@ -28,8 +30,8 @@ test "a game agrees with the timekeeper" (later_ends: Few, timeouts: Few, extra_
   var game = Game(rules, 0)
   var keeper = Timekeeper(ends, timeouts, extra_timeouts)
 
-  for _ in 0..300 {
-    step = any_step(keeper.entries.size)
+  for _ in 0..450 {
+    step = any_step(keeper.entries.size, keeper.tape.size)
     before = copy game
     is_accepted = follow(edit game, step)
     expect is_accepted == keeper.follow(step)

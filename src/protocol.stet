@@ -2,6 +2,7 @@
 import ./game { Edge, End, Game, Length, Rules, Team }
 import ./millis { Millis, Shift }
 import ./refusal { Refusal }
+import ./span { NonemptySpan, Span }
 
 pub type Request = status | log | login(token: Text) | command(Command)
 
@@ -18,6 +19,7 @@ pub type Command =
   | reopen
   | move(stretch: Int, team: Team)
   | retime(stretch: Int, edge: Edge, shift: Shift)
+  | insert(team: Team, span: NonemptySpan)
 
 // For claims: these words are a way to ask for that request. Times and settings are left to tests.
 spec fn asks_for(words: [Str], request: Request) -> Bool {
@@ -42,6 +44,7 @@ spec fn asks_for(words: [Str], request: Request) -> Bool {
         and digits.parse_digits(10) == number
         and name == edge.name
     }
+    :command(:insert(team, _)) => words is ["insert", name, _, _] and name == team.name
   }
 }
 
@@ -69,6 +72,7 @@ pub fn parse(line: [u8]) -> Request {
     "reopen" => alone(:command(:reopen), arguments)
     "move" => parse_move(arguments)
     "retime" => parse_retime(arguments)
+    "insert" => parse_insert(arguments)
     else => fail Refusal.unknown_command
   }
 
@@ -99,6 +103,13 @@ fn parse_retime(arguments: [Str]) -> Request? {
   [digits, edge, shift] = arguments else return none
   number = try digits.parse_digits(10)
   :command(:retime(number, try Edge.from_name(edge), try millis.parse_shift(shift)))
+}
+
+fn parse_insert(arguments: [Str]) -> Request? {
+  [team, from, until] = arguments else return none
+  (start, stop) = (try millis.parse(from), try millis.parse(until))
+  if stop <= start { return none }
+  :command(:insert(try Team.from_name(team), Span { start, stop }))
 }
 
 fn parse_new(arguments: [Str]) -> Request? {
@@ -136,7 +147,7 @@ pub fn status_line(game: Game) -> Text {
     "extra={max(game.end - game.rules.ends, 0)}",
     "phase={game.phase.name}",
     "running={game.running().map(team => team.name) else "none"}",
-    "stretch={game.stretches.size}",
+    "stretch={game.latest}",
     "red={millis.format(game.time_left(:red, game.end))}",
     "yellow={millis.format(game.time_left(:yellow, game.end))}",
     "timeout={millis.format(game.timeout_clock())}",

@@ -30,6 +30,13 @@ expect parse("retime 12 start -0:02.5") == :command(:retime(12, :start, -2_500))
 expect parse("retime 1 stop +1:00") == :command(:retime(1, :stop, 60_000))
 expect parse("retime 1 stop") fails :bad_arguments
 expect parse("retime -1 stop +1:00") fails :bad_arguments
+
+expect parse("insert red 0:45 1:15")
+  == :command(:insert(:red, Span { start: 45_000, stop: 75_000 }))
+
+expect parse("insert red 1:15 0:45") fails :bad_arguments
+expect parse("insert red -0:01 0:45") fails :bad_arguments
+expect parse("insert blue 0:45 1:15") fails :bad_arguments
 expect parse("clear all") fails :bad_arguments
 expect parse("") fails :unknown_command
 expect parse([0xff]) fails :unknown_command

@@ -39,6 +39,7 @@ fn Line.spelled(self) -> Text {
     :play(:move(number, team)) => "move {number} {team.name}"
     :play(:retime(number, edge, shift)) =>
       "retime {number} {edge.name} {if shift > 0 { "+" } else { "" }}{clock_face(shift)}"
+    :play(:insert(team, start, stop)) => "insert {team.name} {clock_face(start)} {clock_face(stop)}"
   }
 }
 
@@ -54,7 +55,7 @@ fn expected_status(keeper: Timekeeper) -> Text {
   running = if keeper.is_running { keeper.latest_team().name } else { "none" }
   out = Team.all.filter(team => keeper.cards.any((key, card) => key.1 == team and card.time <= 0))
   "ok end={min(keeper.ends_finished + 1, keeper.ends_allowed)} extra={keeper.period()}"
-    + " phase={expected_phase(keeper)} running={running} stretch={keeper.entries.size}"
+    + " phase={expected_phase(keeper)} running={running} stretch={keeper.latest()}"
     + " red={clock_face(red.time)} yellow={clock_face(yellow.time)}"
     + " timeout={clock_face(keeper.timeout_ticks)}"
     + " red_timeouts={red.timeouts} yellow_timeouts={yellow.timeouts}"
@@ -67,7 +68,7 @@ fn expected_log(keeper: Timekeeper) -> Text {
     entry = keeper.entries[number - 1]
     lines.add("\nstretch={number} end={entry.end} team={entry.team.name}")
     lines.add(" length={clock_face(entry.ticks)} start={clock_face(entry.start)} stop=")
-    is_running = keeper.is_running and number == keeper.entries.size
+    is_running = keeper.is_running and number == keeper.latest()
     lines.add(if is_running { "none" } else { clock_face(entry.start + entry.ticks) })
   }
 
@@ -87,6 +88,8 @@ fn expected_refusal(keeper: Timekeeper, step: Step) -> Text {
     :move(_, _) => "no_such_stretch"
     :retime(number, edge, shift) =>
       keeper.retime_refusal(number, edge, shift) else panic("a retime is refused for a reason")
+    :insert(_, start, stop) =>
+      keeper.insert_refusal(start, stop) else panic("an insert is refused for a reason")
     :pass(_) => panic("the timekeeper always lets time pass")
   }
 }
@@ -124,7 +127,7 @@ fn any_line(rink: Rink) -> Line {
     return :new(1 + Sim.below(3), Sim.below(3), Sim.below(3))
   }
 
-  :play(any_step(rink.keeper?.entries.size else 0))
+  :play(any_step(rink.keeper?.entries.size else 0, rink.keeper?.tape.size else 0))
 }
 
 // The status and the log are read after every line, so a refusal that changed either would show.
@@ -153,7 +156,7 @@ test "the server's replies are the timekeeper's" (has_manual_clock: Bool, start_
     wait(Duration.from_ms(start_delay_ms))
     var rink = Rink { has_manual_clock }
     started = Clock.monotonic()
-    for ticks in 1..=200 {
+    for ticks in 1..=300 {
       try_a_line(edit rink)
       wait(started + tick * ticks - Clock.monotonic())
       if not has_manual_clock and edit rink.keeper is some(keeper) { keeper.tick() }

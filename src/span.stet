@@ -4,6 +4,7 @@ must only panic explicitly
 import ./millis { Millis }
 
 pub data Span { start: Millis, stop: Millis } where start <= stop
+pub type NonemptySpan = Span where it.start < it.stop
 
 // The span of something that is just beginning.
 pub fn Span.at(time: Millis) -> Span { Span { start: time, stop: time } }

@@ -64,6 +64,7 @@ spec fn after_rule(game: Game, command: Command) -> Game fails Refusal {
     :reopen => after.reopen_end()
     :move(number, team) => after.move_stretch(number, team)
     :retime(number, edge, shift) => after.retime(number, edge, shift)
+    :insert(team, span) => after.insert(team, span)
     :new(_) | :clear | :advance(_) => {}
   }
 
@@ -131,7 +132,7 @@ pub fn State.run(edit self, command: Command, real_time: Millis) {
   // Short of a correction, a team is charged just for its thinking up to this instant. So the time
   // before a command never goes to the team whose clock it starts.
   claim if succeeds
-      and command is not (:move(_, _) | :retime(_, _, _))
+      and command is not (:move(_, _) | :retime(_, _, _) | :insert(_, _))
       and before.game is some(was)
       and @game is some(game) {
     game.now == @now(real_time) and every team: Team, first: Int, last: Int {
@@ -162,6 +163,7 @@ pub fn State.run(edit self, command: Command, real_time: Millis) {
     :move(stretch, team) => @game = @edited_game(now, game => game.move_stretch(stretch, team))
     :retime(stretch, edge, shift) =>
       @game = @edited_game(now, game => game.retime(stretch, edge, shift))
+    :insert(team, span) => @game = @edited_game(now, game => game.insert(team, span))
   }
 }
 

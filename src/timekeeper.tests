@@ -15,6 +15,7 @@ pub type Step =
   | reopen
   | move(Int, Team)
   | retime(Int, Edge, Int)
+  | insert(Team, Int, Int)
   | pass(Int)
 
 pub const regular_time = 40
@@ -23,7 +24,15 @@ pub const timeout_length = 4
 
 // A card has one team's allowances for regular play, which is period 0, or for one extra end.
 pub data Card { time: Int, timeouts: Int }
-pub data Entry { team: Team, end: Int, period: Int, start: Int, ticks: Int = 0 }
+
+pub data Entry {
+  team: Team,
+  end: Int,
+  period: Int,
+  start: Int,
+  ticks: Int = 0,
+  is_inserted: Bool = false,
+}
 
 type Use = nothing | timeout | entry(Int)
 
@@ -58,7 +67,12 @@ fn Timekeeper.deal_cards(edit self, card: Card) {
 
 pub fn Timekeeper.card(self, period: Int, team: Team) -> edit Card { @cards[(period, team)] }
 
-pub fn Timekeeper.latest_team(self) -> Team { @entries[@entries.size - 1].team }
+// The number of the entry whose clock started last, or 0.
+pub fn Timekeeper.latest(self) -> Int {
+  @entries.find_last_where(entry => not entry.is_inserted).map(index => index + 1) else 0
+}
+
+pub fn Timekeeper.latest_team(self) -> Team { @entries[@latest() - 1].team }
 
 fn Timekeeper.stop(edit self) {
   @is_running = false
@@ -77,8 +91,8 @@ fn Timekeeper.is_over(self) -> Bool { @ends_finished == @ends_allowed }
 pub fn Timekeeper.tick(edit self) {
   end: Int? = if @is_over() { none } else { @ends_finished + 1 }
   if @is_running {
-    @tape.push(Mark { end, use: :entry(@entries.size) })
-    @entries[@entries.size - 1].ticks += 1
+    @tape.push(Mark { end, use: :entry(@latest()) })
+    @entries[@latest() - 1].ticks += 1
     @card(@period(), @latest_team()).time -= 1
   } else if @timeout_ticks > 0 {
     @tape.push(Mark { end, use: :timeout })
@@ -99,13 +113,23 @@ fn Entry.shifted(self, edge: Edge, shift: Int) -> (Int, Int) {
 
 pub fn Timekeeper.retime_refusal(self, number: Int, edge: Edge, shift: Int) -> Text? {
   entry = @entries.get(number - 1) else return "no_such_stretch"
-  if edge is :stop and @is_running and number == @entries.size { return "still_running" }
+  if edge is :stop and @is_running and number == @latest() { return "still_running" }
   (start, stop) = entry.shifted(edge, shift)
   if stop < start { return "negative_length" }
   if start < 0 or stop > @tape.size { return "outside_end" }
   marks = @tape[start..stop]
   if marks.any(mark => mark.end != entry.end) { return "outside_end" }
   if marks.any(mark => mark.use != :nothing and mark.use != :entry(number)) { return "overlap" }
+  none
+}
+
+// No generated game is long enough to be full.
+pub fn Timekeeper.insert_refusal(self, start: Int, stop: Int) -> Text? {
+  if stop > @tape.size { return "outside_end" }
+  marks = @tape[start..stop]
+  played = @entries.filter(entry => not entry.is_inserted).map(entry => entry.end)
+  if not played.any(end => marks.all(mark => mark.end == end)) { return "outside_end" }
+  if marks.any(mark => mark.use != :nothing) { return "overlap" }
   none
 }
 
@@ -165,6 +189,12 @@ pub fn Timekeeper.follow(edit self, step: Step) -> Bool {
       (start, stop) = @entries[number - 1].shifted(edge, shift)
       @redraw(number, start, stop)
     }
+    :insert(team, start, stop) if @insert_refusal(start, stop) is none => {
+      end = @tape[start].end else panic("an insert lies in an end")
+      period = max(end - @regular_ends, 0)
+      @entries.push(Entry { team, end, period, start, is_inserted: true })
+      @redraw(@entries.size, start, stop)
+    }
     else => return false
   }
 
@@ -172,13 +202,13 @@ pub fn Timekeeper.follow(edit self, step: Step) -> Bool {
 }
 
 // Most are small, so that they land on an edge or just past it.
-fn any_shift() -> Int {
-  [-1, 1][Sim.below(2)] * (1 + Sim.below([1, 4, 20][Sim.below(3)]))
-}
+fn any_length() -> Int { 1 + Sim.below([1, 4, 20][Sim.below(3)]) }
 
-pub fn any_step(stretches: Size) -> Step {
+fn any_shift() -> Int { [-1, 1][Sim.below(2)] * any_length() }
+
+pub fn any_step(stretches: Size, ticks: Size) -> Step {
   team = Team.all[Sim.below(2)]
-  match Sim.below(16) {
+  match Sim.below(18) {
     0 | 1 => :think(team)
     2 => :throw
     3 => :timeout(team)
@@ -188,6 +218,10 @@ pub fn any_step(stretches: Size) -> Step {
     7 | 8 => :move(Sim.below(stretches + 2), team)
     9 | 10 => :retime(Sim.below(stretches + 2), Edge.all[Sim.below(2)], any_shift())
     11 | 12 => :retime(max(stretches - Sim.below(3), 0), Edge.all[Sim.below(2)], any_shift())
+    13 | 14 => {
+      start = max(ticks - Sim.below([10, ticks + 1][Sim.below(2)]), 0)
+      :insert(team, start, start + any_length())
+    }
     else => :pass(Sim.below(9))
   }
 }
