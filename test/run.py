@@ -266,6 +266,9 @@ def largest_game():
         assert len(read_log(operator)) == 5_000
         assert operator.ok("move 1 yellow")["red"] == "4:05.000"
         assert operator.ok("move 5000 red")["red"] == "4:04.000"
+        assert operator.ok("retime 4999 start +0:00.5")["red"] == "4:04.500"
+        assert operator.send("retime 5000 start -0:00.001") == "error overlap"
+        assert operator.send("insert red 83:18 83:18.5") == "error game_full"
         assert operator.ok("end")["out"] == "none"
         assert operator.send("tie") == "error game_full"
 
@@ -273,6 +276,25 @@ def largest_game():
         for _ in range(200):
             scoreboard.ok("status")
         print(f"a status of the largest game takes {(time.monotonic() - started) * 5:.2f} ms")
+
+
+def longest_log():
+    """Inserts 4,999 stretches at the latest times that a game can reach, and then retimes each."""
+    minute = 16_666_660_000
+    with server("--manual-clock", STET_MEMORY="16M"):
+        operator = log_in()
+        for line in [NEW_GAME, "advance 16666666666:40", "think red"]:
+            operator.ok(line)
+        for i in range(4_999):
+            operator.ok(f"insert yellow {minute + i}:00 {minute + i + 1}:00")
+        assert operator.send("insert red 0:00 0:01") == "error game_full"
+        for number in range(2, 5_001):
+            game = operator.ok(f"retime {number} stop -0:59.999")
+        assert (game["running"], game["stretch"], game["yellow"]) == ("red", "1", "29:55.001")
+
+        log = read_log(operator)
+        assert len(log) == 5_000 and log[0]["stop"] == "none"
+        assert log[-1]["stop"] == f"{minute + 4_998}:00.001"
 
 
 _, most_files = resource.getrlimit(resource.RLIMIT_NOFILE)
@@ -291,3 +313,4 @@ throw_during_a_flood()
 strangers_who_never_read(b"status\n" * 3_000)
 strangers_who_never_read((b"status".ljust(1_000) + b"\n") * 40)
 largest_game()
+longest_log()
