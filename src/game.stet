@@ -451,8 +451,8 @@ pub fn Game.finish_end(edit self) {
 
   if not @is_mid_end() { fail Refusal.between_ends }
   if @end < @rules.ends {
-    @end += 1
     @end_spans.push(Span.at(@game_time()))
+    @end += 1
     @phase = :waiting
   } else {
     @phase = :over
@@ -477,8 +477,8 @@ pub fn Game.tie(edit self) {
 
   if @phase is not :over { fail Refusal.ends_remain }
   if @end >= max_ends { fail Refusal.game_full }
-  @end += 1
   @end_spans.push(Span.at(@game_time()))
+  @end += 1
   @phase = :waiting
 }
 
@@ -503,9 +503,10 @@ pub fn Game.reopen_end(edit self) {
 
   if @is_mid_end() { fail Refusal.nothing_to_reopen }
   latest = @latest_stretch() else fail Refusal.nothing_to_reopen
+  time = @game_time()
   @end = latest.end
   @end_spans.truncate(@end)
-  @end_spans[@end - 1].stop = @game_time()
+  @end_spans[@end - 1].stop = time
   @phase = :stone
 }
 
@@ -607,6 +608,7 @@ pub fn Game.retime(edit self, number: Int, edge: Edge, shift: Shift) {
   span = Span { start, stop }
   if @would_overlap(number, span) { fail Refusal.overlap }
   @stretches[number - 1].span = span
+  proof lengths_fit(@stretches, @now - @started)
 }
 
 // Records thinking that no clock caught. The new stretch takes the next number.
@@ -642,6 +644,7 @@ pub fn Game.insert(edit self, team: Team, span: NonemptySpan) {
   reserved = if @phase is :timeout { 1 } else { 0 }  // for the stretch that follows it
   if @stretches.size + reserved >= max_stretches { fail Refusal.game_full }
   @stretches.push(Stretch { team, end: index + 1, span })
+  proof lengths_fit(@stretches, @now - @started)
 }
 
 // Whether a timeout or another stretch is in the way of giving stretch `number` that span.
@@ -653,6 +656,64 @@ fn Game.would_overlap(self, number: Int, span: Span) -> Bool {
   }
 
   @timeouts.any(timeout => span.overlaps(timeout.span))
+}
+
+// ## No moment is charged twice
+
+// However the record has been corrected, a millisecond that's charged is charged once, has already
+// passed, and wasn't in a timeout.
+pub proof fn no_moment_is_charged_twice(game: Game, moment: Int) {
+  spec charges = game.stretches.count(stretch => stretch.span.covers(moment))
+  claim charges <= 1
+  claim if charges > 0 { 0 <= moment < game.now - game.started }
+  claim if game.timeouts.any(timeout => timeout.span.covers(moment)) { charges == 0 }
+
+  one_at_a_time(game.stretches, moment)
+}
+
+spec fn are_apart(stretches: [Stretch]) -> Bool {
+  every later in 0..stretches.size, earlier in 0..later {
+    a = stretches[earlier].span
+    b = stretches[later].span
+    max(a.start, b.start) >= min(a.stop, b.stop)
+  }
+}
+
+spec fn charged_before(stretches: [Stretch], time: Int) -> Int {
+  stretches.sum(stretch => min(stretch.span.stop, time) - min(stretch.span.start, time))
+}
+
+proof fn one_at_a_time(stretches: [Stretch], moment: Int) {
+  require are_apart(stretches)
+  claim stretches.count(stretch => stretch.span.covers(moment)) <= 1
+
+  if stretches.size > 0 { one_at_a_time(stretches[..stretches.size - 1], moment) }
+}
+
+proof fn charge_for_a_moment(stretches: [Stretch], moment: Int) {
+  claim charged_before(stretches, moment + 1) - charged_before(stretches, moment)
+    == stretches.count(stretch => stretch.span.covers(moment))
+
+  if stretches.size > 0 { charge_for_a_moment(stretches[..stretches.size - 1], moment) }
+}
+
+proof fn charges_keep_pace(stretches: [Stretch], time: Int) {
+  require are_apart(stretches), time >= 0
+  claim charged_before(stretches, time) <= time
+
+  if time > 0 {
+    charges_keep_pace(stretches, time - 1)
+    charge_for_a_moment(stretches, time - 1)
+    one_at_a_time(stretches, time - 1)
+  }
+}
+
+// Stretches that don't overlap can't add up to more than the time that they lie in.
+proof fn lengths_fit(stretches: [Stretch], time: Int) {
+  require are_apart(stretches), time >= 0, every stretch in stretches { stretch.span.stop <= time }
+  claim stretches.sum(stretch => stretch.span.length()) <= time
+
+  charges_keep_pace(stretches, time)
 }
 
 // ## Rules about two calls

@@ -18,7 +18,9 @@ pub spec fn Span.covers(self, moment: Int) -> Bool { @start <= moment < @stop }
 pub fn Span.overlaps(self, other: Span) -> Bool {
   claim result == any moment: Int { @covers(moment) and other.covers(moment) }
 
-  max(@start, other.start) < min(@stop, other.stop)
+  first = max(@start, other.start)
+  prove (first < min(@stop, other.stop)) == (@covers(first) and other.covers(first))
+  first < min(@stop, other.stop)
 }
 
 pub fn Span.holds(self, start: Int, stop: Int) -> Bool { @start <= start and stop <= @stop }
