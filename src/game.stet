@@ -551,6 +551,10 @@ pub fn Game.move_stretch(edit self, number: Int, team: Team) {
     }
   }
 
+  claim if succeeds {
+    @has_other_allowances_of(old self, old @stretches[number - 1].end)
+  }
+
   if not (1 <= number <= @stretches.size) { fail Refusal.no_such_stretch }
   if @stretches[number - 1].team == team { fail Refusal.already_charged }
   @stretches[number - 1].team = team
@@ -742,13 +746,23 @@ pub fn moving_back_undoes_a_move(game: Game, number: Int, team: Team) -> Bool {
   changed == game
 }
 
-pub fn shifting_back_undoes_a_retime(game: Game, number: Int, edge: Edge, shift: Shift) -> Bool {
+// On a real clock, time passes before the opposite shift arrives. It makes no difference.
+pub fn shifting_back_undoes_a_retime(
+  game: Game,
+  number: Int,
+  edge: Edge,
+  shift: Shift,
+  later: Millis,
+) -> Bool {
+  require game.now <= later
   claim result
 
-  var changed = copy game
+  var changed = copy game, untouched = copy game
   changed.retime(number, edge, shift) catch _ { return true }
+  changed.advance_to(later)
   changed.retime(number, edge, -shift) catch _ { return false }
-  changed == game
+  untouched.advance_to(later)
+  changed == untouched and (later > game.now or changed == game)
 }
 
 // Nor does a mistaken `end`, or a `tie` after it. They only leave the clocks at rest.
