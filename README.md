@@ -1,6 +1,6 @@
 # Thinking time
 
-A TCP server that keeps two curling teams' thinking time. An operator says what's happening on the ice, and scoreboards read the clocks. If a stretch of thinking was charged to the wrong team, the operator moves it across, and the server decides afresh who has run out.
+A TCP server that keeps two curling teams' thinking time. An operator says what's happening on the ice, and scoreboards read the clocks. If a stretch of thinking was charged to the wrong team, the operator moves it across, and if a press was late or missed, the operator records what really happened. Either way, the server decides afresh who has run out.
 
 ## Running it
 
@@ -59,6 +59,37 @@ A refusal is `error` and one of the words in [src/refusal.stet](src/refusal.stet
 | `red_timeouts`, `yellow_timeouts` | How many more the team may call |
 | `out` | Who has used up any allowance in this game: `none`, `red`, `yellow` or `both` |
 
+## Mending a late or missed press
+Send `log` to find the stretch's number and its game times. A correction works in every phase until the game is cleared, and the team's time changes by exactly the difference, in the allowance of that stretch's end. The opposite shift undoes a `retime`.
+
+**A late `throw`.** Red thought for 0:20 in stretch 1, but `throw` came 25 seconds late. Move the stop earlier, and red gets 0:25 back:
+
+    retime 1 stop -0:25
+
+**A late `think`.** Yellow had been thinking for 15 seconds when `think yellow` started stretch 2. Move the start earlier, even if the clock is still running:
+
+    retime 2 start -0:15
+
+If red's clock was running in those 15 seconds, make room first, with `retime 1 stop -0:15`.
+
+**A missed `throw`.** Red threw at 0:20, and yellow thought from 0:45 to 1:15, but red's clock ran through it all, so the log has `stretch=1 end=1 team=red length=1:15.000 start=0:00.000 stop=1:15.000`. Cut red's stretch back, and then add yellow's:
+
+    retime 1 stop -0:55
+    insert yellow 0:45 1:15
+
+If red's clock is still running, stop it first, with `throw` or `think yellow`. An inserted stretch can be moved and retimed like any other.
+
+`retime` and `insert` get the first of these refusals that applies. NOTES.md says how long an end and a timeout last.
+
+| Refusal | Why |
+|-|-|
+| `no_such_stretch` | The game has no stretch N |
+| `still_running` | It names the stop of the running stretch |
+| `negative_length` | The stretch would stop before it starts |
+| `outside_end` | The stretch wouldn't lie wholly in its end. An inserted one has to lie wholly in one end in which a clock has been started |
+| `overlap` | It would overlap another stretch or a timeout. They may touch |
+| `game_full` | There's no room to insert among the 5,000 stretches |
+
 ## Limits
 **Scoreboards.** The server has as many places for connections as its open files and memory allow: 704 with a limit of 1,024 files, or 40 with 64. A scoreboard is a connection that has been answered, is still open, and hasn't logged in. Scoreboards may hold all the places but 16, or half, rounded down, if there are fewer than 32. Operators may use any place.
 
@@ -69,15 +100,18 @@ At that limit, a new connection's first line has to be `login TOKEN`. Any other 
 **What can't be undone:**
 - The server holds one game, in memory, and a restart loses it.
 - A mistaken timeout can't be corrected. One that's called for the wrong team stays spent.
-- A mistaken `end` or `tie` can't be corrected once a clock has started.
+- A mistaken `end` or `tie` can't be corrected once a clock has started. Nor can a late one be retimed, so thinking from before it can't be charged to the next end.
 
 ## What's proved
 **The game** (src/game.stet, whose fields no other module can write):
-- When time passes, at most one team is charged, and it's charged exactly the time that it spent thinking. Together the teams are never charged more than has passed. It makes no difference how often the clocks are brought up to date.
-- Nobody is charged while a stone moves, in a timeout or between ends. Within a game, only passing time and a correction change what a team has been charged.
-- A stretch keeps its number and its end, and once its clock has stopped, its length. Only a correction that names it changes its team.
-- A correction is accepted for any stretch that's charged to the other team, and moves exactly its time, in the end where it was spent. Moving it straight back restores the game.
-- A correction to regular play leaves the time left in every extra end untouched, and each extra end starts with all its time and timeouts.
+- When time passes, at most one team is charged, and it's charged exactly the time that it spent thinking. It makes no difference how often the clocks are brought up to date.
+- However the record is corrected, no moment is charged twice, or charged in a timeout, and each stretch lies wholly in its end. Together the teams are never charged more than has passed.
+- Passing time charges nobody while a stone moves, in a timeout or between ends. Within a game, only passing time and a correction change what a team has been charged.
+- A stretch keeps its number and its end, and only a `retime` that names it moves its start, or its stop once its clock has stopped. Only a `move` that names it changes its team. It becomes the latest only when its clock starts.
+- `move` is accepted for any stretch that's charged to the other team, and moves exactly its time, in the end where it was spent. Moving it straight back restores the game.
+- `retime` and `insert` get the first refusal above that applies, and are accepted if none does. The team's time changes by exactly the difference, and no other stretch changes, nor the phase, the current end or any timeout.
+- The opposite shift, as the next command after a `retime`, is accepted and leaves the game as if neither had been sent, however much time has passed between them.
+- A correction changes no allowance but that of the stretch's own end, and each extra end starts with all its time and timeouts.
 - A team is out exactly when its stretches, as corrected, add up to an allowance or more.
 - No team gets more timeouts, or longer ones, than the operator allowed. Each costs the team that called it one, which stays spent for the rest of the game. A timeout can be cut short, but never lengthened or resumed.
 - A game's allowances never change, and only `end`, `tie` and `reopen` change which end it's in.
@@ -85,7 +119,7 @@ At that limit, a new connection's first line has to be `login TOKEN`. Any other 
 - Its own code never panics, as long as time doesn't go backward.
 
 **From a line to the game** (src/protocol.stet, src/talk.stet, src/state.stet and src/main.stet):
-- A line is only taken for the request, the team and the stretch that its words name.
+- A line is only taken for the request, the team, the stretch and the edge that its words name.
 - A connection changes nothing, and isn't sent the log, until it has shown an operator's token. Nothing but a line on a connection reaches the state.
 - A connection that hasn't logged in has to wait for a turn between one line and the next. How often turns come is only tested.
 - An operator's command, once it's been understood, goes to its own rule, and is accepted exactly when that rule accepts it. Only `clear` loses a game.
@@ -95,19 +129,19 @@ At that limit, a new connection's first line has to be `login TOKEN`. Any other 
 **Scoreboards and tokens** (src/seats.stet, src/talk.stet, src/tokens.stet and src/main.stet):
 - A connection that hasn't logged in gets no line carried out but a login, and isn't kept after a reply, unless it has been given a *seat*. It gets at most one, and keeps it while it's served as a scoreboard.
 - The seats that are taken always leave 16 places, or else half of them, and a seat is only refused if it wouldn't. Neither an operator nor a login needs one. That the number of places is right, and that seats are given back, is only tested.
-- The server doesn't listen unless each token that it found in OPERATORS has 16 to 1,018 bytes, and reads back whole from a `login` line. That it finds the same tokens as the library that judges logins is only tested.
+- The server doesn't listen unless each token that it found in OPERATORS has 16 to 1,018 bytes, reads back whole from a `login` line, and is in none of the names that it found. That it finds the same names and tokens as the library that judges logins is only tested.
 
 **Where the proofs stop.** Outside the game's own code, they say nothing of a call that panics. They trust Stet's libraries to split the input into lines, to judge a token, and to commit changes whole and one at a time. That the real clock never goes back past a game's last command is checked on every call.
 
 ## What's only tested
 | What | Where |
 |-|-|
-| That a well-formed line is understood, and that its times and settings are read correctly | src/protocol.tests, src/millis.tests, src/session.tests |
-| What each reply says, including which refusal it names. Generated lines go to the whole server, on both kinds of clock, and each reply has to match a tick-by-tick model's, byte for byte | src/session.tests. src/model.tests compares that model with the game alone |
-| That commands from several connections take effect one at a time | src/main.tests, and test/run.py with 16 operators |
+| That a well-formed line is understood, and that its times, shifts and settings are read correctly | src/protocol.tests, src/millis.tests, src/session.tests |
+| What each reply says, including which refusal it names. Generated lines go to the whole server, on both kinds of clock, and each reply has to match a tick-by-tick model's, byte for byte | src/session.tests. src/model.tests compares that model with the game alone, and src/corrections.tests has worked examples of `retime` and `insert` |
+| That commands from several connections take effect one at a time | src/main.tests, src/corrections.tests, and test/run.py with 16 operators |
 | A full server, who gives way, silent clients, and unfinished or long lines | src/connections.tests, src/main.tests, test/run.py |
 | That scoreboards get exactly their share as they come, log in and go, and that an operator gets any place that's free, even from the same address | src/scoreboards.tests, src/crowd.tests with generated clients, and test/run.py under real limits on files and memory |
-| That the server starts exactly when every token is good, in each form of OPERATORS, that each then logs in, and that a refusal shows no name or token | src/startup.tests, test/run.py |
+| That the server starts exactly when every token is good and in no name, in each form of OPERATORS, that each then logs in, and that a refusal shows no name or token | src/startup.tests, test/run.py |
 | That a flood of lines from strangers doesn't hold up an operator's command for long, or use up the memory | src/turns.tests, and test/run.py with 3,000 connections |
 | The limit on wrong tokens, and that neither a stranger's replies nor the server's log gives a token away. How long a reply takes isn't compared | src/login.tests |
-| The largest game, on the built program | test/run.py |
+| The largest game and the longest log, on the built program | test/run.py |
