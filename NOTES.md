@@ -1,14 +1,14 @@
 # Notes
 
 ## Open questions
-None.
+- Should `move timeout TEAM` be refused if TEAM has no timeout left to pay with? The ticket lists no such refusal, but the move would break rule 6. So for now it gets `error no_timeouts_left`, and the timeout stays with the other team, even if TEAM really did call it.
 
 ## Rules that must always hold
 1. The two clocks never run together, whatever arrives from however many connections.
 2. A team is charged only while it's thinking: never while a stone moves, in a timeout or between ends. In a correction, the operator's word settles when a stone was moving and when a break finished.
-3. `move` takes exactly that stretch's time to the other team. None is lost or made up. `retime` and `insert` change one team's time by exactly the difference, and change no other stretch, nor the phase, the current end or any timeout.
+3. `move N TEAM` takes exactly that stretch's time to the other team. None is lost or made up. `retime` and `insert` change one team's time by exactly the difference, and change no other stretch, nor the phase, the current end or any timeout.
 4. A team is out exactly when the record, as corrected, shows that it used up an allowance.
-5. Each extra end starts with a fresh allowance, and a correction changes no allowance but that of the stretch's own end.
+5. Each extra end starts with a fresh allowance, and a correction changes no allowance but that of the stretch's or the timeout's own end.
 6. No team gets more timeouts, or longer ones, than the operator allowed.
 7. Only the operator can change the clocks, and a refused command changes nothing.
 8. However many scoreboards are connected, and however often they ask, they never cost an operator a place.
@@ -16,18 +16,22 @@ None.
 10. No reply, log line or error gives a token away. The log names operators, so the server doesn't start if any name contains any token.
 11. However the record is corrected, no moment is charged twice, or charged in a timeout. Together the teams are never charged more than has passed.
 12. The opposite shift, sent straight after a `retime`, restores the game.
+13. Moving a timeout changes nobody's thinking time, no stretch, and neither the phase nor the current end.
+14. Moving a timeout straight back restores the game.
 
 ## Other rules
 - Running out doesn't end the game. The team is reported as out, its clock goes below zero, and play can go on.
 - The operator declares a tie, after the last end. The server keeps no score.
 - The timeout limits are how many a team has in regular play, how many in each extra end, and how long one lasts. When a timeout is up, the clock that it stopped starts again by itself.
-- A restart loses the game. A mistaken timeout can't be corrected, nor can a mistaken `end` or `tie` once a clock has started.
+- A restart loses the game. Only the latest timeout can be moved, and none can be taken back. A mistaken `end` or `tie` can't be corrected once a clock has started.
 - A team is out from the instant that its clock shows zero. It stays out in later ends, unless a correction clears it. If both are out, the server doesn't say which was first.
 - Time and timeouts that weren't used don't carry into an extra end.
 - A timeout can be called only while a clock runs, for either team. `think`, `throw` and `end` cut it short.
+- `move timeout` takes the timeout that was called last, whether it's running, used up or cut short. A running one runs on with the time that it had left, and the clock that it stopped still starts again.
+- A moved timeout is refunded and paid for in the end where it was called, and TEAM needs one left there. So moving one from before the current extra end changes neither count in the status.
 - The thinking after a timeout is a new stretch, so a turn that a timeout split takes two corrections.
 - Moving the latest stretch also changes whose clock runs on, or starts again after the current timeout.
-- `move` takes a whole stretch, and no timeout. It can be undone by moving the stretch back. Any correction can be made in every phase, until the game is cleared.
+- `move N TEAM` takes a whole stretch, and no timeout. It can be undone by moving the stretch back. Any correction can be made in every phase, until the game is cleared.
 - The latest stretch is the last one that `think` or the finish of a timeout started, wherever `retime` has put its edges. An inserted stretch is never the latest. The status's `stretch` and `running`, `reopen`, and the clock that starts again after a timeout all go by the latest.
 - A stretch lies wholly in its end. An end lasts from the `new`, `end` or `tie` that made it the current end, until its own `end`, or until now if it's still being played. After `reopen`, it goes on as if it had never been finished. The time between a last `end` and `tie` is in no end.
 - A timeout holds the time that it actually ran, up to now if it's still running.
