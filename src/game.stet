@@ -107,6 +107,9 @@ pub type Game {
 
   // A spent timeout stays spent, and neither a command nor passing time moves its finish.
   claim every method { @keeps_timeouts_of(old self) }
+  claim every method except [move_timeout] {
+    every index, timeout in old @timeouts { @timeouts[index].team == timeout.team }
+  }
   claim every method except [call_timeout] {
     @timeouts.size == old @timeouts.size and @timeout_ends == old @timeout_ends
   }
@@ -201,14 +204,13 @@ pub spec fn Game.keeps_edges_of(self, before: Game) -> Bool {
   }
 }
 
-// For claims: each timeout of `before` is as it was, but for the time that it has run since.
+// For claims: each timeout of `before` has kept its end, and grown just by the time that it ran.
 spec fn Game.keeps_timeouts_of(self, before: Game) -> Bool {
   @timeouts.size >= before.timeouts.size and every index, timeout in before.timeouts {
     is_latest = index == before.timeouts.size - 1
     growth = if is_latest { min(@now - before.now, before.timeout_clock()) } else { 0 }
     kept = @timeouts[index]
-    kept.team == timeout.team
-      and kept.end == timeout.end
+    kept.end == timeout.end
       and kept.span.start == timeout.span.start
       and kept.span.stop == timeout.span.stop + growth
   }
@@ -302,7 +304,12 @@ pub fn Game.timeouts_left(self, team: Team) -> Int {
 
   claim result >= 0
 
-  period = @rules.period_of(@end)
+  @timeouts_left_in(team, @end)
+}
+
+// What's left of the timeouts that `end` draws on.
+fn Game.timeouts_left_in(self, team: Team, end: End) -> Int {
+  period = @rules.period_of(end)
   period.timeouts - @timeouts.count(timeout => timeout.team == team and period.has(timeout.end))
 }
 
@@ -558,6 +565,48 @@ pub fn Game.move_stretch(edit self, number: Int, team: Team) {
   if not (1 <= number <= @stretches.size) { fail Refusal.no_such_stretch }
   if @stretches[number - 1].team == team { fail Refusal.already_charged }
   @stretches[number - 1].team = team
+}
+
+// Counts the latest timeout as `team`'s, in place of the other's. If it's running, it runs on.
+pub fn Game.move_timeout(edit self, team: Team) {
+  spec before = old self
+
+  // Nobody's thinking time changes, nor any stretch, the phase, the end or the timeout's clock.
+  claim identical(self, Game { ..before, timeouts: @timeouts })
+  claim @has_charges_of(before) and @timeout_clock() == before.timeout_clock()
+
+  // It gets the first refusal that applies. If none does, just that timeout changes hands.
+  claim if before.timeouts.last() is some(was) {
+    is_used_up = if was.end <= @rules.ends {
+      before.timeouts_taken(team, 1, @rules.ends) >= @rules.timeouts
+    } else {
+      before.timeouts_taken(team, was.end, was.end) >= @rules.extra_timeouts
+    }
+
+    if was.team == team {
+      fails :already_charged
+    } else if is_used_up {
+      fails :no_timeouts_left
+    } else {
+      succeeds and @timeouts == before.timeouts[..@timeouts.size - 1] + [Timeout { ..was, team }]
+    }
+  } else {
+    fails :no_such_timeout
+  }
+
+  // One team pays for one timeout and the other gets one back, in the end where it was called.
+  claim if succeeds and before.timeouts.last() is some(was) {
+    every each_team: Team, first: Int, last: Int {
+      amount = if first <= was.end <= last { 1 } else { 0 }
+      @timeouts_taken(each_team, first, last) - before.timeouts_taken(each_team, first, last)
+        == if each_team == team { amount } else { -amount }
+    }
+  }
+
+  timeout = @timeouts.last() else fail Refusal.no_such_timeout
+  if timeout.team == team { fail Refusal.already_charged }
+  if @timeouts_left_in(team, timeout.end) <= 0 { fail Refusal.no_timeouts_left }
+  @timeouts[@timeouts.size - 1].team = team
 }
 
 // Moves one edge of a stretch. A running stretch runs on.

@@ -18,6 +18,15 @@ fn Game.shot(edit self, team: Team, time: Millis) {
 
 fn Game.clocks(self) -> (Int, Int) { (@time_left(:red, @end), @time_left(:yellow, @end)) }
 
+fn Game.timeout_counts(self) -> (Int, Int) { (@timeouts_left(:red), @timeouts_left(:yellow)) }
+
+// The team calls a timeout, and cuts it short with a throw.
+fn Game.shot_with_timeout(edit self, team: Team) {
+  @think(team)
+  @call_timeout(team)
+  @throw()
+}
+
 // Red thinks for 300 in each regular end and yellow for 200, in stretches 1 to 4.
 fn tied_game() -> Game {
   var game = Game(rules, 0)
@@ -203,6 +212,57 @@ test "a correction that's repeated, or names no stretch, is refused" {
   game.move_stretch(1, :yellow)
   expect game.move_stretch(1, :yellow) fails :already_charged
   expect game.move_stretch(each(0, 5, Int.min_value()), :red) fails :no_such_stretch
+}
+
+test "the latest timeout changes hands, and runs on with the time that it had left" {
+  var game = Game(rules, 0)
+  expect game.move_timeout(:red) fails :no_such_timeout
+  game.shot_with_timeout(:red)
+  game.think(:yellow)
+  game.call_timeout(:yellow)
+  game.pass(20)
+  expect game.move_timeout(:yellow) fails :already_charged
+  game.move_timeout(:red)
+  expect game.timeout_counts() == (0, 2) and game.timeout_clock() == 30
+  game.pass(35)
+  expect game.running() == :yellow and game.clocks() == (1_000, 995)
+}
+
+test "a timeout can't be moved to a team that had used up its own, even once it has fresh ones" {
+  var game = Game(rules, 0)
+  for team in [Team.red, Team.red, Team.yellow] { game.shot_with_timeout(team) }
+  expect game.move_timeout(:red) fails :no_timeouts_left
+  game.finish_end()
+  game.shot(:red, 1)
+  game.finish_end()
+  game.tie()
+  expect game.timeout_counts() == (1, 1)
+  expect game.move_timeout(:red) fails :no_timeouts_left
+}
+
+test "a timeout from regular play is paid for there, and not in the extra end" {
+  extra_timeouts = each(0, 1)
+  var game = Game(Rules { ..rules, ends: 1, extra_timeouts }, 0)
+  game.shot_with_timeout(:yellow)
+  game.finish_end()
+  game.tie()
+  game.move_timeout(:red)
+  expect game.timeout_counts() == (extra_timeouts, extra_timeouts)
+  game.reopen_end()
+  expect game.timeout_counts() == (1, 2)
+}
+
+test "a timeout from one extra end is paid for there, and not in the next" {
+  var game = tied_game()
+  game.shot_with_timeout(:yellow)
+  game.finish_end()
+  game.tie()
+  game.move_timeout(:red)
+  expect game.timeout_counts() == (1, 1)
+  game.reopen_end()
+  expect game.timeout_counts() == (0, 1)
+  game.shot_with_timeout(:yellow)
+  expect game.move_timeout(:red) fails :no_timeouts_left
 }
 
 test "an insert leaves room for the stretch that follows a timeout" {

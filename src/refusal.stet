@@ -16,7 +16,8 @@ pub type Refusal =
   | ends_remain        // The game can't be tied until its last end is over.
   | nothing_to_reopen  // An end is being played, or none has been.
   | no_such_stretch    // The game has no stretch with that number.
-  | already_charged    // The stretch is charged to that team already.
+  | no_such_timeout    // No timeout has been called in this game.
+  | already_charged    // The stretch or the timeout is charged to that team already.
   | still_running      // The running stretch has no stop to move.
   | negative_length    // The stretch would stop before it starts.
   | outside_end        // The stretch wouldn't lie wholly in its end.
