@@ -1,4 +1,4 @@
-// An operator corrects late and missed presses, on the whole server.
+// An operator corrects late, missed and mistaken presses, on the whole server.
 import tasks
 import server/scenarios
 import ./scene { log_in, operator, pick, play, send, status, with_manual_clock }
@@ -174,5 +174,118 @@ test "when operators retime two stretches into one gap at once, only one gets it
     replies = simulate(only: [], () => tasks.map_index(2, i => send("operator-{i}", lines[i])))
     expect replies.count(reply => reply == "error overlap") == 1
     expect pick(status(), "red yellow") is "0:44.000 0:50.000" | "0:50.000 0:44.000"
+  })
+}
+
+// ## Moving a timeout
+
+test "a timeout for the wrong team, noticed at once" {
+  with_game(() => {
+    _ = play(["think red", "advance 0:20", "timeout yellow", "advance 0:10"])
+    expect operator("move timeout red")
+      == "ok end=1 extra=0 phase=timeout running=none stretch=1 red=0:40.000 yellow=1:00.000"
+        + " timeout=0:50.000 red_timeouts=0 yellow_timeouts=1 out=none"
+    expect_shown(["advance 0:55"], "running=red stretch=2 red=0:35.000")
+  })
+}
+
+test "a timeout for the wrong team, noticed an end later" {
+  with_game(() => {
+    _ = play(["think red", "advance 0:10", "timeout yellow", "advance 0:30", "throw", "end"])
+    _ = play(["think yellow", "advance 0:05"])
+    expect_refused(["timeout yellow"], "no_timeouts_left")
+    expect operator("move timeout red")
+      == "ok end=2 extra=0 phase=thinking running=yellow stretch=2 red=0:50.000 yellow=0:55.000"
+        + " timeout=0:00.000 red_timeouts=0 yellow_timeouts=1 out=none"
+    expect_shown(["timeout yellow"], "phase=timeout red_timeouts=0 yellow_timeouts=0")
+  })
+}
+
+test "after a timeout that was moved, the same clock starts again" {
+  with_game(() => {
+    expect_shown(
+      ["think yellow", "timeout yellow", "move timeout red", "advance 1:05"],
+      "running=yellow stretch=2 red=1:00.000 yellow=0:55.000 red_timeouts=0 yellow_timeouts=1",
+    )
+  })
+}
+
+test "only the latest timeout moves" {
+  with_game(() => {
+    _ = play(["clear", short_game.replace(" timeouts=1", " timeouts=3")])
+    _ = play(["think red", "timeout red", "advance 1:05", "timeout yellow"])
+    expect_refused(["move timeout yellow"], "already_charged")
+    expect_shown(["move timeout red"], "red_timeouts=1 yellow_timeouts=3")
+    expect_shown(["move timeout yellow"], "red_timeouts=2 yellow_timeouts=2")
+  })
+}
+
+test "a timeout is moved after the last end, and back" {
+  with_game(() => {
+    _ = play(["think red", "advance 0:10", "timeout red", "advance 0:05", "end"])
+    at_the_finish = play(["think yellow", "advance 0:05", "end"])
+    log = operator("log")
+    expect_shown(
+      ["move timeout yellow"],
+      "phase=over red=0:50.000 yellow=0:55.000 red_timeouts=1 yellow_timeouts=0",
+    )
+    expect operator("log") == log
+    expect operator("move timeout red") == at_the_finish
+    expect operator("log") == log
+  })
+}
+
+test "a timeout is moved in an extra end" {
+  with_game(() => {
+    _ = play(["think red", "end", "think yellow", "end", "tie"])
+    _ = play(["think red", "advance 0:04", "timeout yellow"])
+    expect operator("move timeout red")
+      == "ok end=3 extra=1 phase=timeout running=none stretch=3 red=0:26.000 yellow=0:30.000"
+        + " timeout=1:00.000 red_timeouts=0 yellow_timeouts=1 out=none"
+  })
+}
+
+test "refusals to move a timeout" {
+  with_game(() => {
+    _ = play(["think red"])
+    expect_refused(["move timeout red"], "no_such_timeout")
+    expect_refused(["move timeout", "move timeout blue", "move timeout 1 red"], "bad_arguments")
+    _ = play(["timeout red"])
+    expect send("scoreboard", "move timeout yellow") == "error not_operator"
+    expect_refused(["move timeout red"], "already_charged")
+    _ = play(["clear"])
+    expect_refused(["move timeout yellow"], "no_game")
+    _ = play([short_game])
+    expect_refused(["move timeout yellow"], "no_such_timeout")
+  })
+}
+
+test "moving a timeout doesn't give a team more than it's allowed" {
+  with_game(() => {
+    _ = play(["think red", "timeout red", "advance 1:05", "timeout yellow"])
+    expect_refused(["move timeout red"], "no_timeouts_left")
+  })
+}
+
+test "when operators move the same timeout at once, it moves once" {
+  with_game(() => {
+    _ = play(["clear", short_game.replace(" timeouts=1", " timeouts=3")])
+    _ = play(["think red", "timeout yellow", "think red", "timeout yellow"])
+    for i in 0..3 { log_in("operator-{i}") }
+    line = "move timeout red"
+    replies = simulate(only: [], () => tasks.map_index(3, i => send("operator-{i}", line)))
+    expect replies.count(reply => reply == "error already_charged") == 2
+    expect pick(status(), "red_timeouts yellow_timeouts") == "2 2"
+  })
+}
+
+test "when one operator moves a timeout to a team as another calls its last, only one is accepted" {
+  with_game(() => {
+    _ = play(["think red", "timeout yellow", "think red"])
+    lines = ["move timeout red", "timeout red"]
+    for i in 0..2 { log_in("operator-{i}") }
+    replies = simulate(only: [], () => tasks.map_index(2, i => send("operator-{i}", lines[i])))
+    expect replies.count(reply => reply.starts_with("ok")) == 1
+    expect pick(status(), "phase red_timeouts yellow_timeouts") is "thinking 0 1" | "timeout 0 0"
   })
 }

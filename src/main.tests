@@ -156,7 +156,7 @@ test "a scoreboard can't change anything" {
   with_server(() => {
     before = operator(new_game)
     others = "clear,advance 0:01,think red,throw,timeout red,end,tie,reopen,move 1 red,log"
-      + ",retime 1 stop -0:01,insert red 0:00 0:01"
+      + ",retime 1 stop -0:01,insert red 0:00 0:01,move timeout red"
     for line in "{new_game},{others}".split(',') {
       expect send("scoreboard", line) == "error not_operator"
     }

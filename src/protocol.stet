@@ -18,6 +18,7 @@ pub type Command =
   | tie
   | reopen
   | move(stretch: Int, team: Team)
+  | move_timeout(Team)
   | retime(stretch: Int, edge: Edge, shift: Shift)
   | insert(team: Team, span: NonemptySpan)
 
@@ -39,6 +40,7 @@ spec fn asks_for(words: [Str], request: Request) -> Bool {
     :command(:move(number, team)) => {
       words is ["move", digits, name] and digits.parse_digits(10) == number and name == team.name
     }
+    :command(:move_timeout(team)) => words is ["move", "timeout", name] and name == team.name
     :command(:retime(number, edge, _)) => {
       words is ["retime", digits, name, _]
         and digits.parse_digits(10) == number
@@ -95,8 +97,10 @@ fn parse_advance(arguments: [Str]) -> Request? {
 }
 
 fn parse_move(arguments: [Str]) -> Request? {
-  [number, team] = arguments else return none
-  :command(:move(try number.parse_digits(10), try Team.from_name(team)))
+  [what, name] = arguments else return none
+  team = try Team.from_name(name)
+  if what == "timeout" { return :command(:move_timeout(team)) }
+  :command(:move(try what.parse_digits(10), team))
 }
 
 fn parse_retime(arguments: [Str]) -> Request? {

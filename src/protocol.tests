@@ -26,6 +26,8 @@ expect parse("think red yellow") fails :bad_arguments
 expect parse("move 12 red") == :command(:move(12, :red))
 expect parse("move red 12") fails :bad_arguments
 expect parse("move 99999999999999999999 red") fails :bad_arguments
+expect parse("move timeout yellow") == :command(:move_timeout(:yellow))
+expect parse("move red timeout") fails :bad_arguments
 expect parse("retime 12 start -0:02.5") == :command(:retime(12, :start, -2_500))
 expect parse("retime 1 stop +1:00") == :command(:retime(1, :stop, 60_000))
 expect parse("retime 1 stop") fails :bad_arguments

@@ -63,6 +63,7 @@ spec fn after_rule(game: Game, command: Command) -> Game fails Refusal {
     :tie => after.tie()
     :reopen => after.reopen_end()
     :move(number, team) => after.move_stretch(number, team)
+    :move_timeout(team) => after.move_timeout(team)
     :retime(number, edge, shift) => after.retime(number, edge, shift)
     :insert(team, span) => after.insert(team, span)
     :new(_) | :clear | :advance(_) => {}
@@ -129,8 +130,8 @@ pub fn State.run(edit self, command: Command, real_time: Millis) {
     game.keeps_edges_of(was)
   }
 
-  // Short of a correction, a team is charged just for its thinking up to this instant. So the time
-  // before a command never goes to the team whose clock it starts.
+  // Unless a stretch is corrected, a team is charged just for its thinking up to this instant. So
+  // the time before a command never goes to the team whose clock it starts.
   claim if succeeds
       and command is not (:move(_, _) | :retime(_, _, _) | :insert(_, _))
       and before.game is some(was)
@@ -161,6 +162,7 @@ pub fn State.run(edit self, command: Command, real_time: Millis) {
     :tie => @game = @edited_game(now, game => game.tie())
     :reopen => @game = @edited_game(now, game => game.reopen_end())
     :move(stretch, team) => @game = @edited_game(now, game => game.move_stretch(stretch, team))
+    :move_timeout(team) => @game = @edited_game(now, game => game.move_timeout(team))
     :retime(stretch, edge, shift) =>
       @game = @edited_game(now, game => game.retime(stretch, edge, shift))
     :insert(team, span) => @game = @edited_game(now, game => game.insert(team, span))
