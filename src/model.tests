@@ -14,6 +14,7 @@ fn follow(edit game: Game, step: Step) -> Bool {
       :tie => game.tie()
       :reopen => game.reopen_end()
       :move(number, team) => game.move_stretch(number, team)
+      :move_timeout(team) => game.move_timeout(team)
       :retime(number, edge, shift) => game.retime(number, edge, shift)
       :insert(team, start, stop) => game.insert(team, Span { start, stop })
     }

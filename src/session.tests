@@ -37,6 +37,7 @@ fn Line.spelled(self) -> Text {
     :play(:tie) => "tie"
     :play(:reopen) => "reopen"
     :play(:move(number, team)) => "move {number} {team.name}"
+    :play(:move_timeout(team)) => "move timeout {team.name}"
     :play(:retime(number, edge, shift)) =>
       "retime {number} {edge.name} {if shift > 0 { "+" } else { "" }}{clock_face(shift)}"
     :play(:insert(team, start, stop)) => "insert {team.name} {clock_face(start)} {clock_face(stop)}"
@@ -86,6 +87,8 @@ fn expected_refusal(keeper: Timekeeper, step: Step) -> Text {
     :reopen => "nothing_to_reopen"
     :move(number, _) if 1 <= number <= keeper.entries.size => "already_charged"
     :move(_, _) => "no_such_stretch"
+    :move_timeout(team) =>
+      keeper.move_timeout_refusal(team) else panic("a timeout's move is refused for a reason")
     :retime(number, edge, shift) =>
       keeper.retime_refusal(number, edge, shift) else panic("a retime is refused for a reason")
     :insert(_, start, stop) =>

@@ -14,6 +14,7 @@ pub type Step =
   | tie
   | reopen
   | move(Int, Team)
+  | move_timeout(Team)
   | retime(Int, Edge, Int)
   | insert(Team, Int, Int)
   | pass(Int)
@@ -50,7 +51,8 @@ pub data Timekeeper {
   is_running: Bool = false,
   timeout_ticks: Int = 0,
   tape: List<Mark> = [],
-  last_finish: Int = 0,  // how long the tape was at the latest `end`
+  last_finish: Int = 0,               // how long the tape was at the latest `end`
+  last_timeout: (Int, Team)? = none,  // the card that the latest timeout is marked on
 }
 
 pub fn Timekeeper.new(ends: Int, timeouts: Int, extra_timeouts: Int) -> Timekeeper {
@@ -101,6 +103,13 @@ pub fn Timekeeper.tick(edit self) {
   } else {
     @tape.push(Mark { end, use: :nothing })
   }
+}
+
+pub fn Timekeeper.move_timeout_refusal(self, team: Team) -> Text? {
+  (period, payer) = @last_timeout else return "no_such_timeout"
+  if payer == team { return "already_charged" }
+  if @card(period, team).timeouts == 0 { return "no_timeouts_left" }
+  none
 }
 
 // An entry's first tick, and the one after its last, if an edge were moved.
@@ -160,6 +169,7 @@ pub fn Timekeeper.follow(edit self, step: Step) -> Bool {
     :throw if @is_running or @timeout_ticks > 0 => @stop()
     :timeout(team) if @is_running and @card(@period(), team).timeouts > 0 => {
       @card(@period(), team).timeouts -= 1
+      @last_timeout = (@period(), team)
       @stop()
       @timeout_ticks = timeout_length
     }
@@ -185,6 +195,12 @@ pub fn Timekeeper.follow(edit self, step: Step) -> Bool {
       @card(entry.period, team).time -= entry.ticks
       @entries[number - 1].team = team
     }
+    :move_timeout(team) if @move_timeout_refusal(team) is none => {
+      (period, payer) = @last_timeout else panic("a timeout has been called")
+      @card(period, payer).timeouts += 1
+      @card(period, team).timeouts -= 1
+      @last_timeout = (period, team)
+    }
     :retime(number, edge, shift) if @retime_refusal(number, edge, shift) is none => {
       (start, stop) = @entries[number - 1].shifted(edge, shift)
       @redraw(number, start, stop)
@@ -208,7 +224,7 @@ fn any_shift() -> Int { [-1, 1][Sim.below(2)] * any_length() }
 
 pub fn any_step(stretches: Size, ticks: Size) -> Step {
   team = Team.all[Sim.below(2)]
-  match Sim.below(18) {
+  match Sim.below(20) {
     0 | 1 => :think(team)
     2 => :throw
     3 => :timeout(team)
@@ -222,6 +238,7 @@ pub fn any_step(stretches: Size, ticks: Size) -> Step {
       start = max(ticks - Sim.below([10, ticks + 1][Sim.below(2)]), 0)
       :insert(team, start, start + any_length())
     }
+    15 | 16 => :move_timeout(team)
     else => :pass(Sim.below(9))
   }
 }
