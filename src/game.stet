@@ -814,7 +814,20 @@ pub fn shifting_back_undoes_a_retime(
   changed == untouched and (later > game.now or changed == game)
 }
 
-// Nor does a mistaken `end`, or a `tie` after it. They only leave the clocks at rest.
+// A timeout can be moved back too, even if it has finished in the meantime.
+pub fn moving_back_restores_a_timeout(game: Game, team: Team, later: Millis) -> Bool {
+  require game.now <= later
+  claim result
+
+  var changed = copy game, untouched = copy game
+  changed.move_timeout(team) catch _ { return true }
+  changed.advance_to(later)
+  changed.move_timeout(game.timeouts[game.timeouts.size - 1].team) catch _ { return false }
+  untouched.advance_to(later)
+  changed == untouched and (later > game.now or changed == game)
+}
+
+// A mistaken `end`, or a `tie` after it, only leaves the clocks at rest.
 pub fn reopening_undoes_an_end(game: Game, is_tied: Bool) -> Bool {
   claim result
 
