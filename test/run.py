@@ -278,6 +278,26 @@ def largest_game():
         print(f"a status of the largest game takes {(time.monotonic() - started) * 5:.2f} ms")
 
 
+def most_timeouts():
+    """Each timeout needs room for the stretch that follows it, so a game holds 4,999."""
+    with server("--manual-clock", STET_MEMORY="16M"):
+        operator = log_in()
+        operator.ok(NEW_GAME.replace(" timeouts=1", " timeouts=4999"))
+        operator.ok("think red")
+        for _ in range(4_999):
+            operator.ok("timeout yellow")
+            operator.ok("move timeout red")
+            operator.ok("advance 1:00")
+        assert operator.send("timeout yellow") == "error game_full"
+
+        # A move needs no room, so it works in a full game.
+        full = operator.ok("status")
+        assert (full["red_timeouts"], full["yellow_timeouts"]) == ("0", "4999")
+        moved = operator.ok("move timeout yellow")
+        assert moved == {**full, "red_timeouts": "1", "yellow_timeouts": "4998"}
+        assert operator.ok("move timeout red") == full
+
+
 def longest_log():
     """Inserts 4,999 stretches at the latest times that a game can reach, and then retimes each."""
     minute = 16_666_660_000
@@ -313,4 +333,5 @@ throw_during_a_flood()
 strangers_who_never_read(b"status\n" * 3_000)
 strangers_who_never_read((b"status".ljust(1_000) + b"\n") * 40)
 largest_game()
+most_timeouts()
 longest_log()
