@@ -1,6 +1,6 @@
 # Thinking time
 
-A TCP server that keeps two curling teams' thinking time. An operator says what's happening on the ice, and scoreboards read the clocks. If a stretch of thinking was charged to the wrong team, the operator moves it across, and if a press was late or missed, the operator records what really happened. Either way, the server decides afresh who has run out.
+A TCP server that keeps two curling teams' thinking time. An operator says what's happening on the ice, and scoreboards read the clocks. If a stretch of thinking was charged to the wrong team, the operator moves it across, and if a press was late or missed, the operator records what really happened. Either way, the server decides afresh who has run out. The latest timeout can be moved to the other team too.
 
 ## Running it
 
@@ -41,6 +41,7 @@ A request is one line of lower-case words. A TEAM is `red` or `yellow`, and a TI
 | `reopen` | Takes back `end`, and any `tie` after it, until a clock next starts |
 | `log` | Lists the stretches: `ok stretches=N now=TIME`, then N lines like `stretch=2 end=1 team=red length=1:30.000 start=29:00.000 stop=30:30.000`. A running stretch has `stop=none` |
 | `move N TEAM` | Charges stretch N to that team in place of the other |
+| `move timeout TEAM` | Counts the latest timeout as that team's in place of the other's |
 | `retime N start SHIFT`, `retime N stop SHIFT` | Moves that edge of stretch N. SHIFT is `-TIME` for earlier or `+TIME` for later, and isn't zero |
 | `insert TEAM START STOP` | Records thinking that no clock caught, between two game times. STOP is after START. The new stretch takes the next number, and belongs to the end that it lies in |
 | `clear` | Discards the game, so that `new` can set up another |
@@ -90,6 +91,23 @@ If red's clock is still running, stop it first, with `throw` or `think yellow`. 
 | `overlap` | It would overlap another stretch or a timeout. They may touch |
 | `game_full` | There's no room to insert among the 5,000 stretches |
 
+## Mending a timeout for the wrong team
+Red called a timeout, but the operator sent `timeout yellow`. This charges it to red, and gives yellow its timeout back:
+
+    move timeout red
+
+It works while the timeout is running or at any time after it, until the game is cleared. A running timeout runs on with the time that it had left, and the clock that it stopped still starts again. `move timeout yellow` undoes it.
+
+**Only the latest timeout can be moved,** so mend the slip before the next one is called. **A timeout that nobody called can't be taken back:** one team or the other pays for it.
+
+The timeout stays in the end where it was called. So if that was before the current extra end, the move changes neither count in the status. It gets the first of these refusals that applies.
+
+| Refusal | Why |
+|-|-|
+| `no_such_timeout` | No timeout has been called in this game |
+| `already_charged` | The latest timeout is TEAM's already |
+| `no_timeouts_left` | TEAM has used all its timeouts for regular play, or for that extra end if it was called in one |
+
 ## Limits
 **Scoreboards.** The server has as many places for connections as its open files and memory allow: 704 with a limit of 1,024 files, or 40 with 64. A scoreboard is a connection that has been answered, is still open, and hasn't logged in. Scoreboards may hold all the places but 16, or half, rounded down, if there are fewer than 32. Operators may use any place.
 
@@ -99,7 +117,7 @@ At that limit, a new connection's first line has to be `login TOKEN`. Any other 
 
 **What can't be undone:**
 - The server holds one game, in memory, and a restart loses it.
-- A mistaken timeout can't be corrected. One that's called for the wrong team stays spent.
+- A timeout can't be taken back, and once another has been called, it can't be moved.
 - A mistaken `end` or `tie` can't be corrected once a clock has started. Nor can a late one be retimed, so thinking from before it can't be charged to the next end.
 
 ## What's proved
@@ -108,12 +126,14 @@ At that limit, a new connection's first line has to be `login TOKEN`. Any other 
 - However the record is corrected, no moment is charged twice, or charged in a timeout, and each stretch lies wholly in its end. Together the teams are never charged more than has passed.
 - Passing time charges nobody while a stone moves, in a timeout or between ends. Within a game, only passing time and a correction change what a team has been charged.
 - A stretch keeps its number and its end, and only a `retime` that names it moves its start, or its stop once its clock has stopped. Only a `move` that names it changes its team. It becomes the latest only when its clock starts.
-- `move` is accepted for any stretch that's charged to the other team, and moves exactly its time, in the end where it was spent. Moving it straight back restores the game.
-- `retime` and `insert` get the first refusal above that applies, and are accepted if none does. The team's time changes by exactly the difference, and no other stretch changes, nor the phase, the current end or any timeout.
+- `move N TEAM` is accepted for any stretch that's charged to the other team, and moves exactly its time, in the end where it was spent. Moving it straight back restores the game.
+- `retime` and `insert` get the first refusal in their table that applies, and are accepted if none does. The team's time changes by exactly the difference, and no other stretch changes, nor the phase, the current end or any timeout.
 - The opposite shift, as the next command after a `retime`, is accepted and leaves the game as if neither had been sent, however much time has passed between them.
-- A correction changes no allowance but that of the stretch's own end, and each extra end starts with all its time and timeouts.
+- `move timeout` gets the first refusal in its table that applies, and is accepted if none does. Only the latest timeout's team changes: nobody's thinking time does, nor any stretch, the phase, the current end or what's left of the timeout.
+- Moving a timeout back, as the next command, is accepted and leaves the game as if neither move had been sent, however much time has passed between them.
+- A correction changes no allowance but that of the stretch's or the timeout's own end, and each extra end starts with all its time and timeouts.
 - A team is out exactly when its stretches, as corrected, add up to an allowance or more.
-- No team gets more timeouts, or longer ones, than the operator allowed. Each costs the team that called it one, which stays spent for the rest of the game. A timeout can be cut short, but never lengthened or resumed.
+- No team gets more timeouts, or longer ones, than the operator allowed. Each costs the team that it's called for one, which stays spent for the rest of the game unless `move timeout` passes the cost to the other team. A timeout can be cut short, but never lengthened or resumed.
 - A game's allowances never change, and only `end`, `tie` and `reopen` change which end it's in.
 - `reopen` is accepted exactly when an end has been finished and no clock has started since. It goes back to that end, with the clocks at rest and nothing else changed.
 - Its own code never panics, as long as time doesn't go backward.
@@ -137,11 +157,11 @@ At that limit, a new connection's first line has to be `login TOKEN`. Any other 
 | What | Where |
 |-|-|
 | That a well-formed line is understood, and that its times, shifts and settings are read correctly | src/protocol.tests, src/millis.tests, src/session.tests |
-| What each reply says, including which refusal it names. Generated lines go to the whole server, on both kinds of clock, and each reply has to match a tick-by-tick model's, byte for byte | src/session.tests. src/model.tests compares that model with the game alone, and src/corrections.tests has worked examples of `retime` and `insert` |
+| What each reply says, including which refusal it names. Generated lines go to the whole server, on both kinds of clock, and each reply has to match a tick-by-tick model's, byte for byte | src/session.tests. src/model.tests compares that model with the game alone, and src/corrections.tests has worked examples of `retime`, `insert` and `move timeout` |
 | That commands from several connections take effect one at a time | src/main.tests, src/corrections.tests, and test/run.py with 16 operators |
 | A full server, who gives way, silent clients, and unfinished or long lines | src/connections.tests, src/main.tests, test/run.py |
 | That scoreboards get exactly their share as they come, log in and go, and that an operator gets any place that's free, even from the same address | src/scoreboards.tests, src/crowd.tests with generated clients, and test/run.py under real limits on files and memory |
 | That the server starts exactly when every token is good and in no name, in each form of OPERATORS, that each then logs in, and that a refusal shows no name or token | src/startup.tests, test/run.py |
 | That a flood of lines from strangers doesn't hold up an operator's command for long, or use up the memory | src/turns.tests, and test/run.py with 3,000 connections |
 | The limit on wrong tokens, and that neither a stranger's replies nor the server's log gives a token away. How long a reply takes isn't compared | src/login.tests |
-| The largest game and the longest log, on the built program | test/run.py |
+| The largest game, the most timeouts and the longest log, on the built program | test/run.py |
