@@ -125,33 +125,33 @@ At that limit, a new connection's first line has to be `login TOKEN`. Any other 
 - When time passes, at most one team is charged, and it's charged exactly the time that it spent thinking. It makes no difference how often the clocks are brought up to date.
 - However the record is corrected, no moment is charged twice, or charged in a timeout, and each stretch lies wholly in its end. Together the teams are never charged more than has passed.
 - Passing time charges nobody while a stone moves, in a timeout or between ends. Within a game, only passing time and a correction change what a team has been charged.
-- A stretch keeps its number and its end, and only a `retime` that names it moves its start, or its stop once its clock has stopped. Only a `move` that names it changes its team. It becomes the latest only when its clock starts.
-- `move N TEAM` is accepted for any stretch that's charged to the other team, and moves exactly its time, in the end where it was spent. Moving it straight back restores the game.
+- A stretch keeps its number and its end. It grows while its clock runs, and otherwise only a `retime` that names it changes its times. Only a `move` that names it changes its team. It becomes the latest stretch only when its clock starts.
+- `move N TEAM` is accepted for any stretch that's charged to the other team, and moves exactly its time, in the end where it was spent. Moving it back restores the game, if no time has passed in between. (If a timeout has finished in between, the stretch that followed it may need moving too.)
 - `retime` and `insert` get the first refusal in their table that applies, and are accepted if none does. The team's time changes by exactly the difference, and no other stretch changes, nor the phase, the current end or any timeout.
 - The opposite shift, as the next command after a `retime`, is accepted and leaves the game as if neither had been sent, however much time has passed between them.
 - `move timeout` gets the first refusal in its table that applies, and is accepted if none does. Only the latest timeout's team changes: nobody's thinking time does, nor any stretch, the phase, the current end or what's left of the timeout.
 - Moving a timeout back, as the next command, is accepted and leaves the game as if neither move had been sent, however much time has passed between them.
-- A correction changes no allowance but that of the stretch's or the timeout's own end, and each extra end starts with all its time and timeouts.
+- A correction to regular play changes nothing in an extra end, and one to an extra end changes nothing outside it. Each extra end starts with all its time and timeouts.
 - A team is out exactly when its stretches, as corrected, add up to an allowance or more.
-- No team gets more timeouts, or longer ones, than the operator allowed. Each costs the team that it's called for one, which stays spent for the rest of the game unless `move timeout` passes the cost to the other team. A timeout can be cut short, but never lengthened or resumed.
-- A game's allowances never change, and only `end`, `tie` and `reopen` change which end it's in.
+- No team gets more timeouts, or longer ones, than the operator allowed. `timeout TEAM` spends one of that team's, and it stays spent unless `move timeout` charges it to the other team. A timeout can be cut short, but never lengthened or resumed.
+- The settings given to `new` never change, and only `end`, `tie` and `reopen` change which end the game is in.
 - `reopen` is accepted exactly when an end has been finished and no clock has started since. It goes back to that end, with the clocks at rest and nothing else changed.
 - Its own code never panics, as long as time doesn't go backward.
 
 **From a line to the game** (src/protocol.stet, src/talk.stet, src/state.stet and src/main.stet):
 - A line is only taken for the request, the team, the stretch and the edge that its words name.
 - A connection changes nothing, and isn't sent the log, until it has shown an operator's token. Nothing but a line on a connection reaches the state.
-- A connection that hasn't logged in has to wait for a turn between one line and the next. How often turns come is only tested.
-- An operator's command, once it's been understood, goes to its own rule, and is accepted exactly when that rule accepts it. Only `clear` loses a game.
-- The clock is read while the state is held. The time up to that reading is charged first, and the command takes effect at that instant. Only `advance` moves a manual clock.
+- A connection that hasn't logged in has to wait for a turn between one line and the next. How often turns come, and how long such connections can delay an operator, is only tested.
+- An operator's command, once it's been understood, is accepted exactly when the game's rule for it accepts it. No command but `clear` loses a game.
+- A command takes effect at the instant that the server reads its clock for it, with no other command in between. The time up to that instant is charged first. Only `advance` moves a manual clock.
 - Nothing else changes the game along with a command. A line makes at most one change, and a refused line makes none.
 
 **Scoreboards and tokens** (src/seats.stet, src/talk.stet, src/tokens.stet and src/main.stet):
-- A connection that hasn't logged in gets no line carried out but a login, and isn't kept after a reply, unless it has been given a *seat*. It gets at most one, and keeps it while it's served as a scoreboard.
-- The seats that are taken always leave 16 places, or else half of them, and a seat is only refused if it wouldn't. Neither an operator nor a login needs one. That the number of places is right, and that seats are given back, is only tested.
+- Each scoreboard holds one *seat* for as long as it's served. A connection that has no seat and hasn't logged in can do nothing but log in, and is closed otherwise.
+- Seats always leave 16 of the server's places for others, or half if there are fewer than 32, and one is only refused at that limit. Neither an operator nor a login needs one. That the number of places is right, that seats are given back, and that an operator really gets a place, is only tested.
 - The server doesn't listen unless each token that it found in OPERATORS has 16 to 1,018 bytes, reads back whole from a `login` line, and is in none of the names that it found. That it finds the same names and tokens as the library that judges logins is only tested.
 
-**Where the proofs stop.** Outside the game's own code, they say nothing of a call that panics. They trust Stet's libraries to split the input into lines, to judge a token, and to commit changes whole and one at a time. That the real clock never goes back past a game's last command is checked on every call.
+**Where the proofs stop.** They cover the game as the server keeps it, and not the text of the status or the log. So the times, the counts, who is out and the refusal that a reply shows are only tested, as is reading the times and settings on a line. Outside the game's own code, the proofs say nothing of a call that panics. They trust Stet's libraries to split the input into lines, to judge a token, and to commit changes whole and one at a time. That the real clock never goes back past a game's last command is checked on every call.
 
 ## What's only tested
 | What | Where |
