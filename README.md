@@ -131,7 +131,7 @@ At that limit, a new connection's first line has to be `login TOKEN`. Any other 
 - The opposite shift, as the next command after a `retime`, is accepted and leaves the game as if neither had been sent, however much time has passed between them.
 - `move timeout` gets the first refusal in its table that applies, and is accepted if none does. Only the latest timeout's team changes: nobody's thinking time does, nor any stretch, the phase, the current end or what's left of the timeout.
 - Moving a timeout back, as the next command, is accepted and leaves the game as if neither move had been sent, however much time has passed between them.
-- A correction to regular play changes nothing in an extra end, and one to an extra end changes nothing outside it. Each extra end starts with all its time and timeouts.
+- A correction to regular play leaves every extra end's time and timeouts alone, and one to an extra end changes only that end's. Each extra end starts with all its time and timeouts.
 - A team is out exactly when its stretches, as corrected, add up to an allowance or more.
 - No team gets more timeouts, or longer ones, than the operator allowed. `timeout TEAM` spends one of that team's, and it stays spent unless `move timeout` charges it to the other team. A timeout can be cut short, but never lengthened or resumed.
 - The settings given to `new` never change, and only `end`, `tie` and `reopen` change which end the game is in.
