@@ -45,9 +45,10 @@ A request is one line of lower-case words. A TEAM is `red` or `yellow`, and a TI
 | `retime N start SHIFT`, `retime N stop SHIFT` | Moves that edge of stretch N. SHIFT is `-TIME` for earlier or `+TIME` for later, and isn't zero |
 | `insert TEAM START STOP` | Records thinking that no clock caught, between two game times. STOP is after START. The new stretch takes the next number, and belongs to the end that it lies in |
 | `clear` | Discards the game, so that `new` can set up another |
+| `abandon` | Discards the game in any phase, as when a team concedes |
 | `advance TIME` | Moves a manual clock forward |
 
-A refusal is `error` and one of the words in [src/refusal.stet](src/refusal.stet). Otherwise `login` and `clear` reply `ok`, and all the others but `log` reply with the status:
+A refusal is `error` and one of the words in [src/refusal.stet](src/refusal.stet). Otherwise `login`, `clear` and `abandon` reply `ok`, and all the others but `log` reply with the status:
 
 | Field | What it shows |
 |-|-|

@@ -1,35 +1,11 @@
 // An operator corrects late, missed and mistaken presses, on the whole server.
 import tasks
 import server/scenarios
-import ./scene { log_in, operator, pick, play, send, status, with_manual_clock }
+import ./scene {
+  expect_refused, expect_shown, log_in, operator, pick, play, send, short_game, status, with_game,
+}
 
 with scenarios
-
-const short_game =
-  "new ends=2 time=1:00 extra_time=0:30 timeouts=1 extra_timeouts=1 timeout_length=1:00"
-
-// An earlier game has moved the server's clock, so its time isn't game time.
-fn with_game(scenario: fn()) {
-  with_manual_clock(() => {
-    _ = play([short_game, "advance 7:00", "clear", short_game])
-    scenario()
-  })
-}
-
-// Sends lines that all have to succeed, and checks these fields of the last reply.
-fn expect_shown(lines: [Str], fields: Str) {
-  reply = play(lines)
-  for field in fields.words() {
-    name = field.cut('=').0
-    expect "{name}={pick(reply, name)}" == field
-  }
-}
-
-fn expect_refused(lines: [Str], refusal: Str) {
-  before = (status(), operator("log"))
-  for line in lines { expect operator(line) == "error {refusal}" }
-  expect (status(), operator("log")) == before
-}
 
 fn last_log_line() -> Text {
   operator("log").lines().last() else panic("the log is empty")
@@ -212,7 +188,7 @@ test "after a timeout that was moved, the same clock starts again" {
 
 test "only the latest timeout moves" {
   with_game(() => {
-    _ = play(["clear", short_game.replace(" timeouts=1", " timeouts=3")])
+    _ = play(["abandon", short_game.replace(" timeouts=1", " timeouts=3")])
     _ = play(["think red", "timeout red", "advance 1:05", "timeout yellow"])
     expect_refused(["move timeout yellow"], "already_charged")
     expect_shown(["move timeout red"], "red_timeouts=1 yellow_timeouts=3")
@@ -253,7 +229,7 @@ test "refusals to move a timeout" {
     _ = play(["timeout red"])
     expect send("scoreboard", "move timeout yellow") == "error not_operator"
     expect_refused(["move timeout red"], "already_charged")
-    _ = play(["clear"])
+    _ = play(["abandon"])
     expect_refused(["move timeout yellow"], "no_game")
     _ = play([short_game])
     expect_refused(["move timeout yellow"], "no_such_timeout")
@@ -269,7 +245,7 @@ test "moving a timeout doesn't give a team more than it's allowed" {
 
 test "when operators move the same timeout at once, it moves once" {
   with_game(() => {
-    _ = play(["clear", short_game.replace(" timeouts=1", " timeouts=3")])
+    _ = play(["abandon", short_game.replace(" timeouts=1", " timeouts=3")])
     _ = play(["think red", "timeout yellow", "think red", "timeout yellow"])
     for i in 0..3 { log_in("operator-{i}") }
     line = "move timeout red"

@@ -70,6 +70,7 @@ fn strangers_view(operators: Str, own_token: Str) -> Text {
         "status",
         "log",
         "clear",
+        "abandon",
         "hello",
         "login",
         "login ann",

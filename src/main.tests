@@ -130,7 +130,7 @@ test "the operator finds a stretch in the log, and moves it" {
 
 test "the log's times count from `new`, through every phase" {
   with_manual_clock(() => {
-    _ = play([new_game, "advance 7:00", "clear", new_game, "advance 0:05", "think red"])
+    _ = play([new_game, "advance 7:00", "abandon", new_game, "advance 0:05", "think red"])
     _ = play(["timeout red", "advance 1:10", "end", "advance 2:00", "think yellow", "advance 0:01"])
     expect operator("log").lines() == [
       "ok stretches=3 now=3:16.000",
@@ -156,7 +156,7 @@ test "a scoreboard can't change anything" {
   with_server(() => {
     before = operator(new_game)
     others = "clear,advance 0:01,think red,throw,timeout red,end,tie,reopen,move 1 red,log"
-      + ",retime 1 stop -0:01,insert red 0:00 0:01,move timeout red"
+      + ",retime 1 stop -0:01,insert red 0:00 0:01,move timeout red,abandon"
     for line in "{new_game},{others}".split(',') {
       expect send("scoreboard", line) == "error not_operator"
     }

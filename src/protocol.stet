@@ -10,6 +10,7 @@ pub type Request = status | log | login(token: Text) | command(Command)
 pub type Command =
   | new(Rules)
   | clear
+  | abandon
   | advance(Millis)
   | think(Team)
   | throw
@@ -30,6 +31,7 @@ spec fn asks_for(words: [Str], request: Request) -> Bool {
     :login(token) => words is ["login", word] and word == token
     :command(:new(_)) => words is ["new", ..]
     :command(:clear) => words is ["clear"]
+    :command(:abandon) => words is ["abandon"]
     :command(:advance(_)) => words is ["advance", _]
     :command(:think(team)) => words is ["think", name] and name == team.name
     :command(:throw) => words is ["throw"]
@@ -65,6 +67,7 @@ pub fn parse(line: [u8]) -> Request {
     "login" => if arguments is [token] { :login(token) } else { none }
     "new" => parse_new(arguments)
     "clear" => alone(:command(:clear), arguments)
+    "abandon" => alone(:command(:abandon), arguments)
     "advance" => parse_advance(arguments)
     "think" => only_team(arguments).map(team => :command(:think(team)))
     "throw" => alone(:command(:throw), arguments)

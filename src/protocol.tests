@@ -40,6 +40,7 @@ expect parse("insert red 1:15 0:45") fails :bad_arguments
 expect parse("insert red -0:01 0:45") fails :bad_arguments
 expect parse("insert blue 0:45 1:15") fails :bad_arguments
 expect parse("clear all") fails :bad_arguments
+expect parse("abandon") == :command(:abandon)
 expect parse("") fails :unknown_command
 expect parse([0xff]) fails :unknown_command
 

@@ -85,3 +85,29 @@ pub fn expect_last_reply(connection: net.Conn, line: Str, reply: Str) {
   expect ask(connection, line) == reply
   expect connection.next() is none
 }
+
+pub const short_game =
+  "new ends=2 time=1:00 extra_time=0:30 timeouts=1 extra_timeouts=1 timeout_length=1:00"
+
+// An earlier game has moved the server's clock, so its time isn't game time.
+pub fn with_game(scenario: fn()) {
+  with_manual_clock(() => {
+    _ = play([short_game, "advance 7:00", "abandon", short_game])
+    scenario()
+  })
+}
+
+// Sends lines that all have to succeed, and checks these fields of the last reply.
+pub fn expect_shown(lines: [Str], fields: Str) {
+  reply = play(lines)
+  for field in fields.words() {
+    name = field.cut('=').0
+    expect "{name}={pick(reply, name)}" == field
+  }
+}
+
+pub fn expect_refused(lines: [Str], refusal: Str) {
+  before = (status(), operator("log"))
+  for line in lines { expect operator(line) == "error {refusal}" }
+  expect (status(), operator("log")) == before
+}

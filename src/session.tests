@@ -12,7 +12,7 @@ with scenarios
 // This is longer than an exchange takes, so each line can be sent exactly on a tick.
 const tick = 125ms
 
-type Line = new(ends: Int, timeouts: Int, extra_timeouts: Int) | clear | play(Step)
+type Line = new(ends: Int, timeouts: Int, extra_timeouts: Int) | clear | abandon | play(Step)
 
 fn clock_face(ticks: Int) -> Text {
   if ticks < 0 { return "-{clock_face(-ticks)}" }
@@ -29,6 +29,7 @@ fn Line.spelled(self) -> Text {
         + " timeout_length={clock_face(timeout_length)}"
     }
     :clear => "clear"
+    :abandon => "abandon"
     :play(:pass(ticks)) => "advance {clock_face(ticks)}"
     :play(:think(team)) => "think {team.name}"
     :play(:throw) => "throw"
@@ -102,7 +103,7 @@ type Rink { has_manual_clock: Bool, keeper: Timekeeper? = none }
 // Follows an operator's line, and returns the reply that's due.
 fn Rink.follow(edit self, line: Line) -> Text {
   match line {
-    :clear => {
+    :clear | :abandon => {
       @keeper = none
       return "ok"
     }
@@ -125,7 +126,10 @@ fn Rink.status(self) -> Text { @keeper.map(expected_status) else "error no_game"
 fn Rink.log(self) -> Text { @keeper.map(expected_log) else "error no_game" }
 
 fn any_line(rink: Rink) -> Line {
-  if Sim.below(100) == 0 { return :clear }
+  if Sim.below(100) == 0 {
+    return if Sim.below(2) == 0 { :clear } else { :abandon }
+  }
+
   if Sim.below(if rink.keeper is none { 3 } else { 50 }) == 0 {
     return :new(1 + Sim.below(3), Sim.below(3), Sim.below(3))
   }

@@ -66,7 +66,7 @@ spec fn after_rule(game: Game, command: Command) -> Game fails Refusal {
     :move_timeout(team) => after.move_timeout(team)
     :retime(number, edge, shift) => after.retime(number, edge, shift)
     :insert(team, span) => after.insert(team, span)
-    :new(_) | :clear | :advance(_) => {}
+    :new(_) | :clear | :abandon | :advance(_) => {}
   }
 
   after
@@ -91,7 +91,7 @@ pub fn State.run(edit self, command: Command, real_time: Millis) {
   spec before = old self
   spec time = before.now(real_time)
 
-  claim if command is :clear { succeeds and @game is none }
+  claim if command is :clear | :abandon { succeeds and @game is none }
   claim if command is :new(rules) {
     if before.game is none { succeeds and @game == Game(rules, time) } else { fails :game_exists }
   }
@@ -108,7 +108,7 @@ pub fn State.run(edit self, command: Command, real_time: Millis) {
   }
 
   // Each of the others is judged by its own rule, on the game as it stands at this instant.
-  claim if command is not (:new(_) | :clear | :advance(_)) {
+  claim if command is not (:new(_) | :clear | :abandon | :advance(_)) {
     if before.game is some(game) {
       if after_rule(after_waiting(game, time), command) returns after {
         succeeds and @game == after
@@ -120,8 +120,8 @@ pub fn State.run(edit self, command: Command, real_time: Millis) {
     }
   }
 
-  // Only `clear` loses a game, its allowances or any of its stretches.
-  claim if command is not :clear and before.game is some(was) {
+  // Only `clear` or `abandon` loses a game, its allowances or any of its stretches.
+  claim if command is not (:clear | :abandon) and before.game is some(was) {
     @game is some(game) and game.rules == was.rules and game.keeps_stretches_of(was)
   }
 
@@ -148,7 +148,7 @@ pub fn State.run(edit self, command: Command, real_time: Millis) {
       if @game is not none { fail Refusal.game_exists }
       @game = Game(rules, now)
     }
-    :clear => @game = none
+    :clear | :abandon => @game = none
     :advance(by) => {
       if @manual_time is none { fail Refusal.real_clock }
       later = Millis.of(now + by) else fail Refusal.bad_arguments
