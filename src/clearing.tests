@@ -22,3 +22,39 @@ test "a scoreboard can't discard a game, and nor can a mistyped line" {
     expect pick(status(), "running") == "red"
   })
 }
+
+test "a stray `clear` leaves a live game alone" {
+  with_game(() => {
+    _ = play(["think red", "advance 0:10"])
+    expect_refused(["clear"], "game_in_play")
+    expect pick(status(), "running stretch red") == "red 1 0:50.000"
+    for line in ["timeout red", "throw", "end"] {
+      _ = play([line])
+      expect_refused(["clear"], "game_in_play")
+    }
+
+    expect operator("abandon") == "ok"
+    expect status() == "error no_game"
+  })
+}
+
+test "`clear` works before a clock has started, with no game, and after the last end" {
+  with_game(() => {
+    _ = play(["advance 0:10"])
+    for line in ["clear", "clear", "abandon"] {
+      expect operator(line) == "ok"
+      expect status() == "error no_game"
+    }
+
+    _ = play([short_game, "think red", "end", "think yellow", "end"])
+    expect operator("clear") == "ok"
+    expect status() == "error no_game"
+  })
+}
+
+test "`tie` or `reopen` puts a finished game back in play" {
+  with_game(() => {
+    _ = play(["think red", "end", "think yellow", "end", each("tie", "reopen")])
+    expect_refused(["clear"], "game_in_play")
+  })
+}
