@@ -103,6 +103,8 @@ type Rink { has_manual_clock: Bool, keeper: Timekeeper? = none }
 // Follows an operator's line, and returns the reply that's due.
 fn Rink.follow(edit self, line: Line) -> Text {
   match line {
+    :clear if @keeper is some(keeper) and keeper.latest() > 0 and not keeper.is_over() =>
+      return "error game_in_play"
     :clear | :abandon => {
       @keeper = none
       return "ok"

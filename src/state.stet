@@ -52,6 +52,11 @@ spec fn after_waiting(game: Game, now: Millis) -> Game {
   after
 }
 
+// For claims: some thinking is on record, and there's more of the game to play.
+spec fn is_being_played(game: Game) -> Bool {
+  not game.stretches.is_empty() and game.phase is not :over
+}
+
 // For claims: what the game's own rule for a command makes of it.
 spec fn after_rule(game: Game, command: Command) -> Game fails Refusal {
   var after = game
@@ -123,6 +128,11 @@ pub fn State.run(edit self, command: Command, real_time: Millis) {
   // Only `clear` or `abandon` loses a game, its allowances or any of its stretches.
   claim if command is not (:clear | :abandon) and before.game is some(was) {
     @game is some(game) and game.rules == was.rules and game.keeps_stretches_of(was)
+  }
+
+  // Only `abandon` loses a game that's being played.
+  claim if command is not :abandon and before.game is some(was) and is_being_played(was) {
+    @game is some(game) and game.keeps_stretches_of(was)
   }
 
   // Only `retime` moves an edge of a stretch.

@@ -88,7 +88,7 @@ fn Timekeeper.start(edit self, team: Team) {
   @is_in_play = true
 }
 
-fn Timekeeper.is_over(self) -> Bool { @ends_finished == @ends_allowed }
+pub fn Timekeeper.is_over(self) -> Bool { @ends_finished == @ends_allowed }
 
 pub fn Timekeeper.tick(edit self) {
   end: Int? = if @is_over() { none } else { @ends_finished + 1 }
