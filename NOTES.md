@@ -18,6 +18,7 @@
 12. The opposite shift, sent straight after a `retime`, restores the game.
 13. Moving a timeout changes nobody's thinking time, no stretch, and neither the phase nor the current end.
 14. Moving a timeout straight back restores the game.
+15. Only `abandon` or a restart loses a game that's being played.
 
 ## Other rules
 - Running out doesn't end the game. The team is reported as out, its clock goes below zero, and play can go on.
@@ -31,7 +32,7 @@
 - A moved timeout is refunded and paid for in the end where it was called, and TEAM needs one left there. So moving one from before the current extra end changes neither count in the status.
 - The thinking after a timeout is a new stretch, so a turn that a timeout split takes two corrections.
 - Moving the latest stretch also changes whose clock runs on, or starts again after the current timeout.
-- `move N TEAM` takes a whole stretch, and no timeout. It can be undone by moving the stretch back. Any correction can be made in every phase, until the game is cleared.
+- `move N TEAM` takes a whole stretch, and no timeout. It can be undone by moving the stretch back. Any correction can be made in every phase, until the game is discarded.
 - The latest stretch is the last one that `think` or the finish of a timeout started, wherever `retime` has put its edges. An inserted stretch is never the latest. The status's `stretch` and `running`, `reopen`, and the clock that starts again after a timeout all go by the latest.
 - A stretch lies wholly in its end. An end lasts from the `new`, `end` or `tie` that made it the current end, until its own `end`, or until now if it's still being played. After `reopen`, it goes on as if it had never been finished. The time between a last `end` and `tie` is in no end.
 - A timeout holds the time that it actually ran, up to now if it's still running.

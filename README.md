@@ -44,7 +44,7 @@ A request is one line of lower-case words. A TEAM is `red` or `yellow`, and a TI
 | `move timeout TEAM` | Counts the latest timeout as that team's in place of the other's |
 | `retime N start SHIFT`, `retime N stop SHIFT` | Moves that edge of stretch N. SHIFT is `-TIME` for earlier or `+TIME` for later, and isn't zero |
 | `insert TEAM START STOP` | Records thinking that no clock caught, between two game times. STOP is after START. The new stretch takes the next number, and belongs to the end that it lies in |
-| `clear` | Discards the game, so that `new` can set up another |
+| `clear` | Discards the game, so that `new` can set up another. Once a clock has been started, it gets `error game_in_play` unless the phase is `over` |
 | `abandon` | Discards the game in any phase, as when a team concedes |
 | `advance TIME` | Moves a manual clock forward |
 
@@ -62,7 +62,7 @@ A refusal is `error` and one of the words in [src/refusal.stet](src/refusal.stet
 | `out` | Who has used up any allowance in this game: `none`, `red`, `yellow` or `both` |
 
 ## Mending a late or missed press
-Send `log` to find the stretch's number and its game times. A correction works in every phase until the game is cleared, and the team's time changes by exactly the difference, in the allowance of that stretch's end. The opposite shift undoes a `retime`.
+Send `log` to find the stretch's number and its game times. A correction works in every phase until the game is discarded, and the team's time changes by exactly the difference, in the allowance of that stretch's end. The opposite shift undoes a `retime`.
 
 **A late `throw`.** Red thought for 0:20 in stretch 1, but `throw` came 25 seconds late. Move the stop earlier, and red gets 0:25 back:
 
@@ -97,7 +97,7 @@ Red called a timeout, but the operator sent `timeout yellow`. This charges it to
 
     move timeout red
 
-It works while the timeout is running or at any time after it, until the game is cleared. A running timeout runs on with the time that it had left, and the clock that it stopped still starts again. `move timeout yellow` undoes it.
+It works while the timeout is running or at any time after it, until the game is discarded. A running timeout runs on with the time that it had left, and the clock that it stopped still starts again. `move timeout yellow` undoes it.
 
 **Only the latest timeout can be moved,** so mend the slip before the next one is called. **A timeout that nobody called can't be taken back:** one team or the other pays for it.
 
@@ -117,7 +117,7 @@ At that limit, a new connection's first line has to be `login TOKEN`. Any other 
 **A hostile flood of new connections can still delay an operator's login, or get it `error server_full`,** for as long as the flood lasts. The server can't tell who a connection is until its first line, so ones that send nothing can hold the 16 places, and may take five seconds to give way. A stranger can also take all the scoreboards' places. An operator who is logged in is never put out, so log in early and stay connected.
 
 **What can't be undone:**
-- The server holds one game, in memory, and a restart loses it.
+- The server holds one game, in memory, and a restart or `abandon` loses it. So does `clear` after the last end, even if a `tie` was due.
 - A timeout can't be taken back, and once another has been called, it can't be moved.
 - A mistaken `end` or `tie` can't be corrected once a clock has started. Nor can a late one be retimed, so thinking from before it can't be charged to the next end.
 
@@ -143,7 +143,7 @@ At that limit, a new connection's first line has to be `login TOKEN`. Any other 
 - A line is only taken for the request, the team, the stretch and the edge that its words name.
 - A connection changes nothing, and isn't sent the log, until it has shown an operator's token. Nothing but a line on a connection reaches the state.
 - A connection that hasn't logged in has to wait for a turn between one line and the next. How often turns come, and how long such connections can delay an operator, is only tested.
-- An operator's command, once it's been understood, is accepted exactly when the game's rule for it accepts it. No command but `clear` loses a game.
+- An operator's command, once it's been understood, is accepted exactly when the game's rule for it accepts it. No command but `abandon` loses a game that's being played, and only it and `clear` lose any game. `clear` is refused exactly when a clock has been started and the phase isn't `over`.
 - A command takes effect at the instant that the server reads its clock for it, with no other command in between. The time up to that instant is charged first. Only `advance` moves a manual clock.
 - Nothing else changes the game along with a command. A line makes at most one change, and a refused line makes none.
 
@@ -158,7 +158,7 @@ At that limit, a new connection's first line has to be `login TOKEN`. Any other 
 | What | Where |
 |-|-|
 | That a well-formed line is understood, and that its times, shifts and settings are read correctly | src/protocol.tests, src/millis.tests, src/session.tests |
-| What each reply says, including which refusal it names. Generated lines go to the whole server, on both kinds of clock, and each reply has to match a tick-by-tick model's, byte for byte | src/session.tests. src/model.tests compares that model with the game alone, and src/corrections.tests has worked examples of `retime`, `insert` and `move timeout` |
+| What each reply says, including which refusal it names. Generated lines go to the whole server, on both kinds of clock, and each reply has to match a tick-by-tick model's, byte for byte | src/session.tests. src/model.tests compares that model with the game alone, and src/corrections.tests has worked examples of `retime`, `insert` and `move timeout`, and src/clearing.tests of `clear` and `abandon` |
 | That commands from several connections take effect one at a time | src/main.tests, src/corrections.tests, and test/run.py with 16 operators |
 | A full server, who gives way, silent clients, and unfinished or long lines | src/connections.tests, src/main.tests, test/run.py |
 | That scoreboards get exactly their share as they come, log in and go, and that an operator gets any place that's free, even from the same address | src/scoreboards.tests, src/crowd.tests with generated clients, and test/run.py under real limits on files and memory |

@@ -257,6 +257,9 @@ pub fn Game.latest_stretch(self) -> Stretch? { @stretches.get(@latest - 1) }
 
 fn Game.is_mid_end(self) -> Bool { @phase is not (:waiting | :over) }
 
+// A game is in play from when a clock first starts, between ends too, except while it's over.
+pub fn Game.is_in_play(self) -> Bool { @latest > 0 and @phase is not :over }
+
 pub fn Game.game_time(self) -> Millis { @now - @started }
 
 // Whether the stretch with that number is still growing.

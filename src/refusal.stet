@@ -7,7 +7,8 @@ pub type Refusal =
   | not_operator       // The connection hasn't logged in.
   | real_clock         // Only a manual clock can be advanced.
   | no_game            // No game has been set up.
-  | game_exists        // The last game hasn't been cleared.
+  | game_exists        // The last game hasn't been cleared or abandoned.
+  | game_in_play       // A clock has been started, and the game isn't over.
   | already_thinking   // That team's clock is running already.
   | no_clock_running   // Neither team is thinking.
   | no_timeouts_left   // The team has used all that it's allowed.

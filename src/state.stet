@@ -96,7 +96,12 @@ pub fn State.run(edit self, command: Command, real_time: Millis) {
   spec before = old self
   spec time = before.now(real_time)
 
-  claim if command is :clear | :abandon { succeeds and @game is none }
+  claim if command is :clear and before.game is some(game) and is_being_played(game) {
+    fails :game_in_play
+  } else if command is :clear | :abandon {
+    succeeds and @game is none
+  }
+
   claim if command is :new(rules) {
     if before.game is none { succeeds and @game == Game(rules, time) } else { fails :game_exists }
   }
@@ -158,7 +163,11 @@ pub fn State.run(edit self, command: Command, real_time: Millis) {
       if @game is not none { fail Refusal.game_exists }
       @game = Game(rules, now)
     }
-    :clear | :abandon => @game = none
+    :clear => {
+      if @game is some(game) and game.is_in_play() { fail Refusal.game_in_play }
+      @game = none
+    }
+    :abandon => @game = none
     :advance(by) => {
       if @manual_time is none { fail Refusal.real_clock }
       later = Millis.of(now + by) else fail Refusal.bad_arguments
