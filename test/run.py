@@ -1,5 +1,6 @@
 #!/usr/bin/env python3
 """Runs the built server over real sockets. The test runner sets PROGRAM and PORT."""
+import collections
 import concurrent.futures
 import contextlib
 import json
@@ -39,8 +40,11 @@ class Client:
     def __init__(self):
         self.stream = socket.create_connection(("127.0.0.1", PORT), timeout=30).makefile("rw")
 
-    def send(self, line):
+    def write(self, line):
         print(line, file=self.stream, flush=True)
+
+    def send(self, line):
+        self.write(line)
         return self.read_line()
 
     def read_line(self):
@@ -148,6 +152,55 @@ def turned_away_but_still_connected():
             log_in().stream.close()
             waited = time.monotonic() - started
             assert waited < 1, f"a login waited {waited:.1f} s"
+
+
+def every(interval, seconds):
+    started = time.monotonic()
+    for i in range(round(seconds / interval)):
+        time.sleep(max(0, started + i * interval - time.monotonic()))
+        yield
+
+
+def keep_asking(scoreboards, seconds):
+    for _ in every(1, seconds):
+        for scoreboard in scoreboards:
+            assert scoreboard.ok("status")["running"] == "red"
+
+
+def keep_arriving(per_second, seconds):
+    """Each client asks at once, and reads its refusal and hangs up a second later."""
+    clients = collections.deque()
+
+    def hang_up_oldest():
+        client = clients.popleft()
+        assert client.read_line() == "error server_full"
+        client.stream.close()
+
+    for _ in every(1 / per_second, seconds):
+        clients.append(Client())
+        clients[-1].write("status")
+        if len(clients) > per_second:
+            hang_up_oldest()
+    while clients:
+        hang_up_oldest()
+
+
+def prompt_logins():
+    """Scoreboards are at their limit and more keep coming, and every login has to get in."""
+    seconds = 10
+    with server(max_files=1_024), concurrent.futures.ThreadPoolExecutor() as pool:
+        operator = log_in()
+        for line in [NEW_GAME, "think red"]:
+            operator.ok(line)
+        operator.stream.close()
+
+        scoreboards = fill_with_scoreboards()
+        seated = pool.submit(keep_asking, scoreboards, seconds)
+        turned_away = pool.submit(keep_arriving, 600, seconds)
+        replies = collections.Counter(Client().send(f"login {TOKEN}") for _ in every(0.1, seconds))
+        assert set(replies) == {"ok"}, replies
+        seated.result()
+        turned_away.result()
 
 
 def millis(text):
@@ -328,6 +381,7 @@ operator_comes_back(limit=688, kept=16, max_files=1_024)
 operator_comes_back(limit=24, kept=16, max_files=64)
 operator_comes_back(limit=188, kept=16, STET_MEMORY="16M")
 turned_away_but_still_connected()
+prompt_logins()
 operators_who_disagree()
 throw_during_a_flood()
 strangers_who_never_read(b"status\n" * 3_000)
