@@ -3,6 +3,7 @@
 import collections
 import concurrent.futures
 import contextlib
+import itertools
 import json
 import os
 import random
@@ -167,40 +168,55 @@ def keep_asking(scoreboards, seconds):
             assert scoreboard.ok("status")["running"] == "red"
 
 
-def keep_arriving(per_second, seconds):
-    """Each client asks at once, and reads its refusal and hangs up a second later."""
+def keep_arriving(line, refusal, per_second, batch, seconds):
+    """Each client sends the line at once, and reads its refusal and hangs up a second later."""
     clients = collections.deque()
 
     def hang_up_oldest():
         client = clients.popleft()
-        assert client.read_line() == "error server_full"
+        assert client.read_line() == f"error {refusal}"
         client.stream.close()
 
-    for _ in every(1 / per_second, seconds):
-        clients.append(Client())
-        clients[-1].write("status")
-        if len(clients) > per_second:
+    for _ in every(batch / per_second, seconds):
+        for _ in range(batch):
+            clients.append(Client())
+            clients[-1].write(line)
+        while len(clients) > per_second:
             hang_up_oldest()
     while clients:
         hang_up_oldest()
 
 
-def prompt_logins():
-    """Scoreboards are at their limit and more keep coming, and every login has to get in."""
-    seconds = 10
-    with server(max_files=1_024), concurrent.futures.ThreadPoolExecutor() as pool:
+def prompt_logins(line, refusal, per_second, batch, seconds, **machine):
+    """Scoreboards are at their limit, more clients keep coming, and each login has to get in."""
+    with server(**machine), concurrent.futures.ThreadPoolExecutor() as pool:
         operator = log_in()
-        for line in [NEW_GAME, "think red"]:
-            operator.ok(line)
+        operator.ok(NEW_GAME)
+        operator.ok("think red")
         operator.stream.close()
 
         scoreboards = fill_with_scoreboards()
         seated = pool.submit(keep_asking, scoreboards, seconds)
-        turned_away = pool.submit(keep_arriving, 600, seconds)
-        replies = collections.Counter(Client().send(f"login {TOKEN}") for _ in every(0.1, seconds))
-        assert set(replies) == {"ok"}, replies
+        turned_away = pool.submit(keep_arriving, line, refusal, per_second, batch, seconds)
+        for _ in every(0.1, seconds):
+            started = time.monotonic()
+            reply = Client().send(f"login {TOKEN}")
+            waited = time.monotonic() - started
+            assert reply == "ok" and waited < 1, (reply, waited, refusal, batch, machine)
         seated.result()
         turned_away.result()
+
+
+def prompt_logins_among_any_crowd():
+    """It mustn't matter why clients are turned away, how they bunch, or what limits the places."""
+    exchanges = [
+        ("status", "server_full"),
+        (f"login {TOKEN}x", "bad_token"),
+        ("x" * 1_025, "line_too_long"),
+    ]
+    machines = [{"max_files": 64}, {"max_files": 1_024}, {"STET_MEMORY": "16M"}]
+    for (line, refusal), batch, machine in itertools.product(exchanges, [1, 50], machines):
+        prompt_logins(line, refusal, per_second=1_000, batch=batch, seconds=1, **machine)
 
 
 def millis(text):
@@ -381,7 +397,8 @@ operator_comes_back(limit=688, kept=16, max_files=1_024)
 operator_comes_back(limit=24, kept=16, max_files=64)
 operator_comes_back(limit=188, kept=16, STET_MEMORY="16M")
 turned_away_but_still_connected()
-prompt_logins()
+prompt_logins("status", "server_full", per_second=600, batch=1, seconds=10, max_files=1_024)
+prompt_logins_among_any_crowd()
 operators_who_disagree()
 throw_during_a_flood()
 strangers_who_never_read(b"status\n" * 3_000)
