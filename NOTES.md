@@ -11,7 +11,7 @@
 5. Each extra end starts with a fresh allowance, and a correction changes no allowance but that of the stretch's or the timeout's own end.
 6. No team gets more timeouts, or longer ones, than the operator allowed.
 7. Only the operator can change the clocks, and a refused command changes nothing.
-8. However many scoreboards are connected, and however often they ask, they never cost an operator a place.
+8. However many scoreboards are being served, and however often they ask, they never cost an operator a place. Short of a flood, an operator who logs in at once gets in, however many are being turned away too.
 9. A server that starts has only tokens of 16 bytes or more, and each of them can log in.
 10. No reply, log line or error gives a token away. The log names operators, so the server doesn't start if any name contains any token.
 11. However the record is corrected, no moment is charged twice, or charged in a timeout. Together the teams are never charged more than has passed.
@@ -48,5 +48,5 @@
 - A client that hasn't logged in is disconnected after a minute's silence, or after five seconds' if every place is taken and another client needs one. A silent scoreboard doesn't give way just because scoreboards are at their limit. An operator may stay silent for any time. A client that finds no place gets `error server_full`.
 - A refusal that leaves a connection open, such as `error not_operator`, makes it a scoreboard just as a status does.
 - No address has a limit of its own on places, since an operator may share one with scoreboards.
-- After the reply that ends a connection, the server reads on until the client has been silent for 0.1 seconds, or for 0.4 in all. A client that sends after that is reset.
+- After the reply that ends a connection, the server reads on until the client has been silent for a millisecond, or for about four in all. A client that sends after that is reset.
 - Clients that haven't logged in share 10,000 replies a second, and past that they wait their turns. An operator's lines, and the first on any connection, need no turn.

@@ -114,7 +114,9 @@ The timeout stays in the end where it was called. So if that was before the curr
 
 At that limit, a new connection's first line has to be `login TOKEN`. Any other gets `error server_full`, or `error line_too_long`, and the connection is closed. So an operator's client should log in before it asks for anything.
 
-**A hostile flood of new connections can still delay an operator's login, or get it `error server_full`,** for as long as the flood lasts. The server can't tell who a connection is until its first line, so ones that send nothing can hold the 16 places, and may take five seconds to give way. A stranger can also take all the scoreboards' places. An operator who is logged in is never put out, so log in early and stay connected.
+**Floods.** An operator who logs in at once gets in while scoreboards are at their limit and others are being turned away, whether or not those hang up. That's tested with 1,000 a second, each of which sends its line as soon as it connects.
+
+**A heavier flood, hostile or not, can still delay an operator's login, or get it `error server_full`,** for as long as the flood lasts. So can a crowd that connects first and speaks later, since 16 such connections fill the places that are kept for operators. If very many clients are turned away together, some are reset with no reply. One stranger can also take all the scoreboards' places. An operator who is logged in is never put out, so log in early and stay connected.
 
 **What can't be undone:**
 - The server holds one game, in memory, and a restart or `abandon` loses it. So does `clear` after the last end, even if a `tie` was due.
@@ -162,6 +164,7 @@ At that limit, a new connection's first line has to be `login TOKEN`. Any other 
 | That commands from several connections take effect one at a time | src/main.tests, src/corrections.tests, and test/run.py with 16 operators |
 | A full server, who gives way, silent clients, and unfinished or long lines | src/connections.tests, src/main.tests, test/run.py |
 | That scoreboards get exactly their share as they come, log in and go, and that an operator gets any place that's free, even from the same address | src/scoreboards.tests, src/crowd.tests with generated clients, and test/run.py under real limits on files and memory |
+| That a prompt login gets in while up to 1,000 clients a second are being turned away, and that each of those is told why | test/run.py |
 | That the server starts exactly when every token is good and in no name, in each form of OPERATORS, that each then logs in, and that a refusal shows no name or token | src/startup.tests, test/run.py |
 | That a flood of lines from strangers doesn't hold up an operator's command for long, or use up the memory | src/turns.tests, and test/run.py with 3,000 connections |
 | The limit on wrong tokens, and that neither a stranger's replies nor the server's log gives a token away. How long a reply takes isn't compared | src/login.tests |

@@ -25,8 +25,9 @@ pub const options: listener.Options = listener.Options {
   // an operator who shares theirs.
   behind_proxy: true,
 
-  // A login can have to wait this long for clients that were turned away and haven't hung up.
-  close_wait: 100ms,
+  // The listener has room for only so many connections that are closing, and past that it turns
+  // away even a login. So it reads what a client has sent, and doesn't wait for it to hang up.
+  close_wait: 1ms,
 }
 
 // Connections that haven't logged in share 10,000 turns a second, in the order that they ask.
