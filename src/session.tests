@@ -66,6 +66,7 @@ fn expected_status(keeper: Timekeeper) -> Text {
 
 fn expected_log(keeper: Timekeeper) -> Text {
   var lines = "ok stretches={keeper.entries.size} now={clock_face(keeper.tape.size)}"
+  if keeper.first_out() is some(team) { lines.add(" first_out={team.name}") }
   for number in 1..=keeper.entries.size {
     entry = keeper.entries[number - 1]
     lines.add("\nstretch={number} end={entry.end} team={entry.team.name}")

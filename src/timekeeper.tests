@@ -105,6 +105,20 @@ pub fn Timekeeper.tick(edit self) {
   }
 }
 
+// Plays the tape back on fresh clocks. If both teams reach zero, returns the one that did so first.
+pub fn Timekeeper.first_out(self) -> Team? {
+  var used = Map<(Int, Team), Int>(), out = List<Team>()
+  for mark in @tape {
+    :entry(number) = mark.use else continue
+    entry = @entries[number - 1]
+    used.increment((entry.period, entry.team))
+    allowance = if entry.period == 0 { regular_time } else { extra_time }
+    if used[(entry.period, entry.team)] == allowance { out.push_unique(entry.team) }
+  }
+
+  if out is [first, _] { first } else { none }
+}
+
 pub fn Timekeeper.move_timeout_refusal(self, team: Team) -> Text? {
   (period, payer) = @last_timeout else return "no_such_timeout"
   if payer == team { return "already_charged" }
