@@ -19,13 +19,14 @@
 13. Moving a timeout changes nobody's thinking time, no stretch, and neither the phase nor the current end.
 14. Moving a timeout straight back restores the game.
 15. Only `abandon` or a restart loses a game that's being played.
+16. `first_out` names the team that the record, as corrected, shows ran out first.
 
 ## Other rules
 - Running out doesn't end the game. The team is reported as out, its clock goes below zero, and play can go on.
 - The operator declares a tie, after the last end. The server keeps no score.
 - The timeout limits are how many a team has in regular play, how many in each extra end, and how long one lasts. When a timeout is up, the clock that it stopped starts again by itself.
 - A restart loses the game. Only the latest timeout can be moved, and none can be taken back. A mistaken `end` or `tie` can't be corrected once a clock has started.
-- A team is out from the instant that its clock shows zero. It stays out in later ends, unless a correction clears it. If both are out, the server doesn't say which was first.
+- A team is out from the instant that its clock shows zero. It stays out in later ends, unless a correction clears it. If both are out, the log says which was first. They can't run out at the same instant.
 - Time and timeouts that weren't used don't carry into an extra end.
 - A timeout can be called only while a clock runs, for either team. `think`, `throw` and `end` cut it short.
 - `move timeout` takes the timeout that was called last, whether it's running, used up or cut short. A running one runs on with the time that it had left, and the clock that it stopped still starts again.

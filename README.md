@@ -39,7 +39,7 @@ A request is one line of lower-case words. A TEAM is `red` or `yellow`, and a TI
 | `end` | The end is over, and both clocks rest |
 | `tie` | After the last end, adds an extra one |
 | `reopen` | Takes back `end`, and any `tie` after it, until a clock next starts |
-| `log` | Lists the stretches: `ok stretches=N now=TIME`, then N lines like `stretch=2 end=1 team=red length=1:30.000 start=29:00.000 stop=30:30.000`. A running stretch has `stop=none` |
+| `log` | Lists the stretches: `ok stretches=N now=TIME`, then N lines like `stretch=2 end=1 team=red length=1:30.000 start=29:00.000 stop=30:30.000`. A running stretch has `stop=none`. When both teams are out, and only then, the first line ends with `first_out=TEAM` |
 | `move N TEAM` | Charges stretch N to that team in place of the other |
 | `move timeout TEAM` | Counts the latest timeout as that team's in place of the other's |
 | `retime N start SHIFT`, `retime N stop SHIFT` | Moves that edge of stretch N. SHIFT is `-TIME` for earlier or `+TIME` for later, and isn't zero |
@@ -60,6 +60,8 @@ A refusal is `error` and one of the words in [src/refusal.stet](src/refusal.stet
 | `timeout` | What's left of the current timeout |
 | `red_timeouts`, `yellow_timeouts` | How many more the team may call |
 | `out` | Who has used up any allowance in this game: `none`, `red`, `yellow` or `both` |
+
+With `out=both`, send `log` to see who forfeits. Its `first_out` is the team that used up any allowance at the earlier game time, by the record as corrected, so a correction can change it.
 
 ## Mending a late or missed press
 Send `log` to find the stretch's number and its game times. A correction works in every phase until the game is discarded, and the team's time changes by exactly the difference, in the allowance of that stretch's end. The opposite shift undoes a `retime`.
@@ -160,7 +162,7 @@ At that limit, a new connection's first line has to be `login TOKEN`. Any other 
 | What | Where |
 |-|-|
 | That a well-formed line is understood, and that its times, shifts and settings are read correctly | src/protocol.tests, src/millis.tests, src/session.tests |
-| What each reply says, including which refusal it names. Generated lines go to the whole server, on both kinds of clock, and each reply has to match a tick-by-tick model's, byte for byte | src/session.tests. src/model.tests compares that model with the game alone, and src/corrections.tests has worked examples of `retime`, `insert` and `move timeout`, and src/clearing.tests of `clear` and `abandon` |
+| What each reply says, including which refusal it names. Generated lines go to the whole server, on both kinds of clock, and each reply has to match a tick-by-tick model's, byte for byte | src/session.tests. src/model.tests compares that model with the game alone. src/corrections.tests has worked examples of `retime`, `insert` and `move timeout`, src/clearing.tests of `clear` and `abandon`, and src/running_out.tests of `first_out` |
 | That commands from several connections take effect one at a time | src/main.tests, src/corrections.tests, and test/run.py with 16 operators |
 | A full server, who gives way, silent clients, and unfinished or long lines | src/connections.tests, src/main.tests, test/run.py |
 | That scoreboards get exactly their share as they come, log in and go, and that an operator gets any place that's free, even from the same address | src/scoreboards.tests, src/crowd.tests with generated clients, and test/run.py under real limits on files and memory |

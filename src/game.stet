@@ -295,6 +295,42 @@ pub fn Game.has_run_out(self, team: Team) -> Bool {
   false
 }
 
+// If both teams are out, returns the one that used up an allowance at the earlier game time.
+pub fn Game.first_out(self) -> Team? {
+  red = try @ran_out_at(:red)
+  yellow = try @ran_out_at(:yellow)
+  if red < yellow { :red } else { :yellow }
+}
+
+// The game time at which the team first used up an allowance. Ends follow one another, so that's in
+// the earliest allowance that it used up.
+fn Game.ran_out_at(self, team: Team) -> Millis? {
+  for end in @rules.ends..=max(@rules.ends, @end) {
+    if @time_left(team, end) <= 0 { return @used_up_at(team, @rules.period_of(end)) }
+  }
+
+  none
+}
+
+// Inserts and retimes leave the stretches in no order, so this searches the game time by halves.
+fn Game.used_up_at(self, team: Team, period: Period) -> Millis {
+  var early: Millis = 0, late = @game_time()
+  while late - early > 1 {
+    middle = (early + late) / 2
+    used = @stretches.sum(stretch => {
+      if stretch.team == team and period.has(stretch.end) {
+        stretch.span.length_by(middle)
+      } else {
+        0
+      }
+    })
+
+    if used < period.time { early = middle } else { late = middle }
+  }
+
+  late
+}
+
 // How many more timeouts the team may call, in regular play or in the current extra end.
 pub fn Game.timeouts_left(self, team: Team) -> Int {
   claim if @end <= @rules.ends {

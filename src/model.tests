@@ -42,6 +42,7 @@ test "a game agrees with the timekeeper" (later_ends: Few, timeouts: Few, extra_
       == keeper.entries.map(entry => (entry.start, entry.ticks))
     expect game.end == min(keeper.ends_finished + 1, keeper.ends_allowed)
     expect game.timeout_clock() == keeper.timeout_ticks
+    expect game.first_out() == keeper.first_out()
     for team in Team.all {
       expect (game.running() == team) == (keeper.is_running and keeper.latest_team() == team)
       expect game.timeouts_left(team) == keeper.card(keeper.period(), team).timeouts

@@ -175,6 +175,7 @@ table out_field(is_red_out: Bool, is_yellow_out: Bool) -> Str {
 // Lists the stretches, so that the operator can find the one to correct.
 pub fn log_lines(game: Game) -> Text {
   var lines = "ok stretches={game.stretches.size} now={millis.format(game.game_time())}"
+  if game.first_out() is some(team) { lines.add(" first_out={team.name}") }
   for index, stretch in game.stretches {
     stop: Text = if game.is_running(index + 1) { "none" } else { millis.format(stretch.span.stop) }
     lines.add("\nstretch={index + 1} end={stretch.end} team={stretch.team.name}")

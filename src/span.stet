@@ -11,6 +11,9 @@ pub fn Span.at(time: Millis) -> Span { Span { start: time, stop: time } }
 
 pub fn Span.length(self) -> Millis { @stop - @start }
 
+// How much of the span had passed by that time.
+pub fn Span.length_by(self, time: Millis) -> Millis { min(@stop, time) - min(@start, time) }
+
 // For claims: the millisecond that begins at `moment` is part of the span.
 pub spec fn Span.covers(self, moment: Int) -> Bool { @start <= moment < @stop }
 
