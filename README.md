@@ -138,6 +138,7 @@ At that limit, a new connection's first line has to be `login TOKEN`. Any other 
 - Moving a timeout back, as the next command, is accepted and leaves the game as if neither move had been sent, however much time has passed between them.
 - A correction to regular play leaves every extra end's time and timeouts alone, and one to an extra end changes only that end's. Each extra end starts with all its time and timeouts.
 - A team is out exactly when its stretches, as corrected, add up to an allowance or more.
+- A team is named as the first out exactly when both are out. By the record as corrected, it had used up an allowance before the other team had used up any.
 - No team gets more timeouts, or longer ones, than the operator allowed. `timeout TEAM` spends one of that team's, and it stays spent unless `move timeout` charges it to the other team. A timeout can be cut short, but never lengthened or resumed.
 - The settings given to `new` never change, and only `end`, `tie` and `reopen` change which end the game is in.
 - `reopen` is accepted exactly when an end has been finished and no clock has started since. It goes back to that end, with the clocks at rest and nothing else changed.
@@ -156,7 +157,7 @@ At that limit, a new connection's first line has to be `login TOKEN`. Any other 
 - Seats always leave 16 of the server's places for others, or half if there are fewer than 32, and one is only refused at that limit. Neither an operator nor a login needs one. That the number of places is right, that seats are given back, and that an operator really gets a place, is only tested.
 - The server doesn't listen unless each token that it found in OPERATORS has 16 to 1,018 bytes, reads back whole from a `login` line, and is in none of the names that it found. That it finds the same names and tokens as the library that judges logins is only tested.
 
-**Where the proofs stop.** They cover the game as the server keeps it, and not the text of the status or the log. So the times, the counts, who is out and the refusal that a reply shows are only tested, as is reading the times and settings on a line. Outside the game's own code, the proofs say nothing of a call that panics. They trust Stet's libraries to split the input into lines, to judge a token, and to commit changes whole and one at a time. That the real clock never goes back past a game's last command is checked on every call.
+**Where the proofs stop.** They cover the game as the server keeps it, and not the text of the status or the log. So the times, the counts, who is out, who was out first and the refusal that a reply shows are only tested, as is reading the times and settings on a line. Outside the game's own code, the proofs say nothing of a call that panics. They trust Stet's libraries to split the input into lines, to judge a token, and to commit changes whole and one at a time. That the real clock never goes back past a game's last command is checked on every call.
 
 ## What's only tested
 | What | Where |
