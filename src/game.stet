@@ -350,6 +350,8 @@ fn Game.ran_out_at(self, team: Team) -> Millis? {
 
     if @time_left(team, end) <= 0 {
       out = @used_up_at(team, @rules.period_of(end))
+
+      // Until then, later ends had been charged nothing, and earlier ones too little.
       prove every stretch in @stretches {
         if stretch.end > end { stretch.span.start >= out }
       }
@@ -383,7 +385,6 @@ fn Game.used_up_at(self, team: Team, period: Period) -> Millis {
 
   var early: Millis = 0, late = @game_time()
   while late - early > 1 {
-    invariant early < late
     invariant charged_by(@stretches, team, period.first, period.last, early) < period.time
     invariant charged_by(@stretches, team, period.first, period.last, late) >= period.time
 
