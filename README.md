@@ -167,7 +167,7 @@ At that limit, a new connection's first line has to be `login TOKEN`. Any other 
 | That commands from several connections take effect one at a time | src/main.tests, src/corrections.tests, and test/run.py with 16 operators |
 | A full server, who gives way, silent clients, and unfinished or long lines | src/connections.tests, src/main.tests, test/run.py |
 | That scoreboards get exactly their share as they come, log in and go, and that an operator gets any place that's free, even from the same address | src/scoreboards.tests, src/crowd.tests with generated clients, and test/run.py under real limits on files and memory |
-| That a prompt login gets in while up to 1,000 clients a second are being turned away, and that each of those is told why | test/run.py |
+| That a prompt login gets in while up to 1,000 clients a second are being turned away, and that each of those is told why | test/logins.py |
 | That the server starts exactly when every token is good and in no name, in each form of OPERATORS, that each then logs in, and that a refusal shows no name or token | src/startup.tests, test/run.py |
 | That a flood of lines from strangers doesn't hold up an operator's command for long, or use up the memory | src/turns.tests, and test/run.py with 3,000 connections |
 | The limit on wrong tokens, and that neither a stranger's replies nor the server's log gives a token away. How long a reply takes isn't compared | src/login.tests |

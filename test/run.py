@@ -1,67 +1,17 @@
 #!/usr/bin/env python3
-"""Runs the built server over real sockets. The test runner sets PROGRAM and PORT."""
-import collections
+"""Runs the built server over real sockets."""
 import concurrent.futures
 import contextlib
-import itertools
 import json
 import os
 import random
 import re
-import resource
 import secrets
 import socket
 import subprocess
 import time
 
-PORT = int(os.environ["PORT"])
-TOKEN = secrets.token_hex(16)
-NEW_GAME = "new ends=8 time=30:00 extra_time=4:30 timeouts=1 extra_timeouts=1 timeout_length=1:00"
-
-
-@contextlib.contextmanager
-def server(*flags, max_files=None, **settings):
-    def limit_files():
-        if max_files:
-            resource.setrlimit(resource.RLIMIT_NOFILE, (max_files, max_files))
-
-    command = [os.environ["PROGRAM"], "--listen", f"127.0.0.1:{PORT}", *flags]
-    env = {"OPERATORS": f"ann:{TOKEN}", **settings}
-    process = subprocess.Popen(command, stdout=subprocess.PIPE, env=env, preexec_fn=limit_files)
-    try:
-        assert process.stdout.readline().startswith(b"listening on")
-        yield
-        process.terminate()
-        assert process.wait(10) == 0
-    finally:
-        process.kill()
-
-
-class Client:
-    def __init__(self):
-        self.stream = socket.create_connection(("127.0.0.1", PORT), timeout=30).makefile("rw")
-
-    def write(self, line):
-        print(line, file=self.stream, flush=True)
-
-    def send(self, line):
-        self.write(line)
-        return self.read_line()
-
-    def read_line(self):
-        return self.stream.readline().rstrip("\n")
-
-    def ok(self, line):
-        """Sends a line that has to succeed, and returns the reply's fields."""
-        verdict, *fields = self.send(line).split()
-        assert verdict == "ok", (line, fields)
-        return dict(field.split("=") for field in fields)
-
-
-def log_in():
-    client = Client()
-    client.ok(f"login {TOKEN}")
-    return client
+from rink import NEW_GAME, PORT, TOKEN, Client, fill_with_scoreboards, log_in, server
 
 
 def refusal_to_start(operators):
@@ -100,14 +50,6 @@ def many_scoreboards():
         game = log_in().ok(NEW_GAME)
         for scoreboard in [Client() for _ in range(200)]:
             assert scoreboard.ok("status") == game
-
-
-def fill_with_scoreboards():
-    scoreboards = []
-    while (client := Client()).send("status") != "error server_full":
-        scoreboards.append(client)
-    assert client.read_line() == ""
-    return scoreboards
 
 
 def full_server():
@@ -153,70 +95,6 @@ def turned_away_but_still_connected():
             log_in().stream.close()
             waited = time.monotonic() - started
             assert waited < 1, f"a login waited {waited:.1f} s"
-
-
-def every(interval, seconds):
-    started = time.monotonic()
-    for i in range(round(seconds / interval)):
-        time.sleep(max(0, started + i * interval - time.monotonic()))
-        yield
-
-
-def keep_asking(scoreboards, seconds):
-    for _ in every(1, seconds):
-        for scoreboard in scoreboards:
-            assert scoreboard.ok("status")["running"] == "red"
-
-
-def keep_arriving(line, refusal, per_second, batch, seconds):
-    """Each client sends the line at once, and reads its refusal and hangs up a second later."""
-    clients = collections.deque()
-
-    def hang_up_oldest():
-        client = clients.popleft()
-        assert client.read_line() == f"error {refusal}"
-        client.stream.close()
-
-    for _ in every(batch / per_second, seconds):
-        for _ in range(batch):
-            clients.append(Client())
-            clients[-1].write(line)
-        while len(clients) > per_second:
-            hang_up_oldest()
-    while clients:
-        hang_up_oldest()
-
-
-def prompt_logins(line, refusal, per_second, batch, seconds, **machine):
-    """Scoreboards are at their limit, more clients keep coming, and each login has to get in."""
-    with server(**machine), concurrent.futures.ThreadPoolExecutor() as pool:
-        operator = log_in()
-        operator.ok(NEW_GAME)
-        operator.ok("think red")
-        operator.stream.close()
-
-        scoreboards = fill_with_scoreboards()
-        seated = pool.submit(keep_asking, scoreboards, seconds)
-        turned_away = pool.submit(keep_arriving, line, refusal, per_second, batch, seconds)
-        for _ in every(0.1, seconds):
-            started = time.monotonic()
-            reply = Client().send(f"login {TOKEN}")
-            waited = time.monotonic() - started
-            assert reply == "ok" and waited < 1, (reply, waited, refusal, batch, machine)
-        seated.result()
-        turned_away.result()
-
-
-def prompt_logins_among_any_crowd():
-    """It mustn't matter why clients are turned away, how they bunch, or what limits the places."""
-    exchanges = [
-        ("status", "server_full"),
-        (f"login {TOKEN}x", "bad_token"),
-        ("x" * 1_025, "line_too_long"),
-    ]
-    machines = [{"max_files": 64}, {"max_files": 1_024}, {"STET_MEMORY": "16M"}]
-    for (line, refusal), batch, machine in itertools.product(exchanges, [1, 50], machines):
-        prompt_logins(line, refusal, per_second=1_000, batch=batch, seconds=1, **machine)
 
 
 def millis(text):
@@ -386,8 +264,6 @@ def longest_log():
         assert log[-1]["stop"] == f"{minute + 4_998}:00.001"
 
 
-_, most_files = resource.getrlimit(resource.RLIMIT_NOFILE)
-resource.setrlimit(resource.RLIMIT_NOFILE, (most_files, most_files))
 unfit_tokens()
 tokens_in_names()
 shortest_and_longest_tokens()
@@ -397,8 +273,6 @@ operator_comes_back(limit=688, kept=16, max_files=1_024)
 operator_comes_back(limit=24, kept=16, max_files=64)
 operator_comes_back(limit=188, kept=16, STET_MEMORY="16M")
 turned_away_but_still_connected()
-prompt_logins("status", "server_full", per_second=600, batch=1, seconds=10, max_files=1_024)
-prompt_logins_among_any_crowd()
 operators_who_disagree()
 throw_during_a_flood()
 strangers_who_never_read(b"status\n" * 3_000)
