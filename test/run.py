@@ -194,20 +194,23 @@ def strangers_who_never_read(lines):
             assert not any(s.getsockopt(socket.SOL_SOCKET, socket.SO_ERROR) for s in strangers)
 
 
+def play_largest_game(operator):
+    """Plays 5,000 stretches in 100 ends, of which 92 are extra, and leaves yellow thinking."""
+    operator.ok(NEW_GAME)
+    for end in range(1, 101):
+        if end > 1:
+            operator.ok("end")
+        if end > 8:
+            operator.ok("tie")
+        for team in ["red", "yellow"] * 25:
+            operator.ok(f"think {team}")
+            operator.ok("advance 0:01")
+
+
 def largest_game():
-    """Plays 5,000 stretches in 100 ends, of which 92 are extra."""
     with server("--manual-clock"):
         operator = log_in()
-        operator.ok(NEW_GAME)
-        for end in range(1, 101):
-            if end > 1:
-                operator.ok("end")
-            if end > 8:
-                operator.ok("tie")
-            for team in ["red", "yellow"] * 25:
-                operator.ok(f"think {team}")
-                operator.ok("advance 0:01")
-
+        play_largest_game(operator)
         assert operator.send("think red") == "error game_full"
         assert operator.send("timeout yellow") == "error game_full"
         assert len(read_log(operator)) == 5_000
@@ -223,6 +226,37 @@ def largest_game():
         for _ in range(200):
             scoreboard.ok("status")
         print(f"a status of the largest game takes {(time.monotonic() - started) * 5:.2f} ms")
+
+
+def first_out_in_largest_game():
+    """Both teams run out in the last end, and game time is nearly as long as it can be."""
+
+    def first_out():
+        started = time.monotonic()
+        heading = operator.ok("log")
+        print(f"a log of the largest game takes {(time.monotonic() - started) * 1000:.1f} ms")
+        for _ in range(5_000):
+            operator.read_line()
+        return heading.get("first_out")
+
+    with server("--manual-clock", STET_MEMORY="16M"):
+        operator = log_in()
+        play_largest_game(operator)
+        for line in ["advance 16666660000:00", "throw"]:
+            operator.ok(line)
+        assert first_out() is None
+
+        # Red's last stretch grows into the room that yellow's gives up.
+        for line in ["retime 5000 start +5:00", "retime 4999 stop +5:00"]:
+            operator.ok(line)
+        assert first_out() == "red"
+        for line in ["move 4999 yellow", "move 5000 red"]:
+            operator.ok(line)
+        assert first_out() == "yellow"
+
+        assert operator.send("clear") == "error game_in_play"
+        assert operator.send("abandon") == "ok"
+        assert operator.send("status") == "error no_game"
 
 
 def most_timeouts():
@@ -278,5 +312,6 @@ throw_during_a_flood()
 strangers_who_never_read(b"status\n" * 3_000)
 strangers_who_never_read((b"status".ljust(1_000) + b"\n") * 40)
 largest_game()
+first_out_in_largest_game()
 most_timeouts()
 longest_log()
