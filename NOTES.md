@@ -33,7 +33,7 @@
 - A moved timeout is refunded and paid for in the end where it was called, and TEAM needs one left there. So moving one from before the current extra end changes neither count in the status.
 - The thinking after a timeout is a new stretch, so a turn that a timeout split takes two corrections.
 - Moving the latest stretch also changes whose clock runs on, or starts again after the current timeout.
-- `move N TEAM` takes a whole stretch, and no timeout. It can be undone by moving the stretch back. Any correction can be made in every phase, until the game is discarded.
+- `move N TEAM` takes a whole stretch, and no timeout. Moving the stretch back undoes it, unless a timeout that interrupted that stretch finished in between. Then the wrong team's clock has started, and that new stretch needs moving too. Any correction can be made in every phase, until the game is discarded.
 - The latest stretch is the last one that `think` or the finish of a timeout started, wherever `retime` has put its edges. An inserted stretch is never the latest. The status's `stretch` and `running`, `reopen`, and the clock that starts again after a timeout all go by the latest.
 - A stretch lies wholly in its end. An end lasts from the `new`, `end` or `tie` that made it the current end, until its own `end`, or until now if it's still being played. After `reopen`, it goes on as if it had never been finished. The time between a last `end` and `tie` is in no end.
 - A timeout holds the time that it actually ran, up to now if it's still running.
@@ -46,7 +46,8 @@
 - A connection is closed after a failed login, a line of over 1,024 bytes (`error line_too_long`), or an unknown command from a client that hasn't logged in.
 - A line that isn't finished within 30 seconds isn't run, and closes the connection, even an operator's.
 - Wrong tokens aren't limited on the rink's own network. A public address may try 30 wrong tokens, and then one every two seconds. Any more get `error try_later`. A token of 16 bytes or more is always checked, so others' guesses don't lock out an operator.
-- A client that hasn't logged in is disconnected after a minute's silence, or after five seconds' if every place is taken and another client needs one. A silent scoreboard doesn't give way just because scoreboards are at their limit. An operator may stay silent for any time. A client that finds no place gets `error server_full`.
+- The server can't tell who a connection is before its first line. Until then, the connection may lose its place at any moment, if every place is taken and another client needs one.
+- A client that hasn't logged in is disconnected after a minute's silence. A scoreboard also gives way after five seconds' silence, if every place is taken and another client needs one. A silent scoreboard doesn't give way just because scoreboards are at their limit. An operator may stay silent for any time. A client that finds no place gets `error server_full`.
 - A refusal that leaves a connection open, such as `error not_operator`, makes it a scoreboard just as a status does.
 - No address has a limit of its own on places, since an operator may share one with scoreboards.
 - After the reply that ends a connection, the server reads on until the client has been silent for a millisecond, or for about four in all. A client that sends after that is reset.

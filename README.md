@@ -63,6 +63,14 @@ A refusal is `error` and one of the words in [src/refusal.stet](src/refusal.stet
 
 With `out=both`, send `log` to see who forfeits. Its `first_out` is the team that used up any allowance at the earlier game time, by the record as corrected, so a correction can change it.
 
+## Mending a stretch for the wrong team
+Send `log` to find the stretch's number, and then `move N TEAM`. Moving the latest stretch also changes whose clock runs on, or starts again after the current timeout.
+
+Moving the stretch back undoes the move, **unless a timeout that interrupted it finished in between.** Then the wrong team's clock has started, in a new stretch, and that needs moving too. So if red's stretch 1 was moved to yellow during such a timeout:
+
+    move 1 red
+    move 2 red
+
 ## Mending a late or missed press
 Send `log` to find the stretch's number and its game times. A correction works in every phase until the game is discarded, and the team's time changes by exactly the difference, in the allowance of that stretch's end. The opposite shift undoes a `retime`.
 
@@ -114,7 +122,7 @@ The timeout stays in the end where it was called. So if that was before the curr
 ## Limits
 **Scoreboards.** The server has as many places for connections as its open files and memory allow: 704 with a limit of 1,024 files, or 40 with 64. A scoreboard is a connection that has been answered, is still open, and hasn't logged in. Scoreboards may hold all the places but 16, or half, rounded down, if there are fewer than 32. Operators may use any place.
 
-At that limit, a new connection's first line has to be `login TOKEN`. Any other gets `error server_full`, or `error line_too_long`, and the connection is closed. So an operator's client should log in before it asks for anything.
+At that limit, a new connection's first line has to be `login TOKEN`. Any other gets `error server_full`, or `error line_too_long`, and the connection is closed. Until its first line arrives, the server can't tell who a connection is, so a full server may give its place to a newer one at any moment. **An operator's client should log in as soon as it connects, and try again on a new connection after `error server_full`.**
 
 **Floods.** An operator who logs in at once gets in while scoreboards are at their limit and others are being turned away, whether or not those hang up. That's tested with 1,000 a second, each of which sends its line as soon as it connects.
 

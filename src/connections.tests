@@ -93,6 +93,16 @@ test "on a full server, a client with no whole line after five seconds gives way
   })
 }
 
+test "on a full server, a new connection may lose its place before its first line" {
+  with_places(17, () => {
+    names: List<Text> = List.filled_by(16, i => "silent-{i}")
+    for name in names { expect not is_closed(name) }
+    log_in("relief operator")
+    farewells = names.map(name => write_bytes(name, "", 10ms).bytes().utf8_lossy())
+    expect farewells.filter(farewell => farewell != "") == ["error server_full\n"]
+  })
+}
+
 test "on a full server, silent operators keep their places" {
   with_places(2, () => {
     log_in("relief operator")

@@ -11,6 +11,15 @@ fn last_log_line() -> Text {
   operator("log").lines().last() else panic("the log is empty")
 }
 
+test "if a timeout finishes before a stretch is moved back, the next stretch needs moving too" {
+  with_game(() => {
+    _ = play(["think red", "advance 0:10", "timeout red", "advance 0:59"])
+    _ = play(["move 1 yellow", "advance 0:02"])
+    expect_shown(["move 1 red"], "running=yellow stretch=2 red=0:50.000 yellow=0:59.000")
+    expect_shown(["move 2 red"], "running=red stretch=2 red=0:49.000 yellow=1:00.000")
+  })
+}
+
 test "a late throw" {
   with_game(() => {
     expect_shown(["think red", "advance 1:10", "throw"], "red=-0:10.000 out=red")
