@@ -1,7 +1,7 @@
 # Notes
 
 ## Open questions
-- Should `move timeout TEAM` be refused if TEAM has no timeout left to pay with? The ticket lists no such refusal, but the move would break rule 6. So for now it gets `error no_timeouts_left`, and the timeout stays with the other team, even if TEAM really did call it.
+None.
 
 ## Rules that must always hold
 1. The two clocks never run together, whatever arrives from however many connections.
@@ -30,7 +30,8 @@
 - Time and timeouts that weren't used don't carry into an extra end.
 - A timeout can be called only while a clock runs, for either team. `think`, `throw` and `end` cut it short.
 - `move timeout` takes the timeout that was called last, whether it's running, used up or cut short. A running one runs on with the time that it had left, and the clock that it stopped still starts again.
-- A moved timeout is refunded and paid for in the end where it was called, and TEAM needs one left there. So moving one from before the current extra end changes neither count in the status.
+- A moved timeout is refunded and paid for in the end where it was called. So moving one from before the current extra end changes neither count in the status.
+- `move timeout TEAM` gets `error no_timeouts_left` if TEAM has none left in the allowance where the timeout was called. The timeout stays with the other team, even if TEAM really did call it.
 - The thinking after a timeout is a new stretch, so a turn that a timeout split takes two corrections.
 - Moving the latest stretch also changes whose clock runs on, or starts again after the current timeout.
 - `move N TEAM` takes a whole stretch, and no timeout. Moving the stretch back undoes it, unless a timeout that interrupted that stretch finished in between. Then the wrong team's clock has started, and that new stretch needs moving too. Any correction can be made in every phase, until the game is discarded.
