@@ -132,6 +132,10 @@ At that limit, a new connection's first line has to be `login TOKEN`. Any other 
 - The server holds one game, in memory, and a restart or `abandon` loses it. So does `clear` after the last end, even if a `tie` was due.
 - A timeout can't be taken back, and once another has been called, it can't be moved.
 - A mistaken `end` or `tie` can't be corrected once a clock has started. Nor can a late one be retimed, so thinking from before it can't be charged to the next end.
+- After a mistaken `end` in regular play that can't be reopened, the server is one end ahead. Leave out the next `end`, and it's back in step.
+- Thinking during a timeout that nobody called can't be charged: `retime` and `insert` get `error overlap`. Send `think TEAM` as soon as you notice, which cuts the timeout short.
+- A timeout that was cut short can't be resumed, but `retime` can refund the thinking that was charged in its place. If a stray `think` started stretch 2 with 0:55 of a timeout left, wait until that time is up, and send `retime 2 start +0:55`.
+- A `retime` that's sent twice acts twice. If you aren't sure that one was carried out, read `log` before you send it again. The opposite shift takes back the second.
 
 ## What's proved
 **The game** (src/game.stet, whose fields no other module can write):

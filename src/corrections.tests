@@ -274,3 +274,31 @@ test "when one operator moves a timeout to a team as another calls its last, onl
     expect pick(status(), "phase red_timeouts yellow_timeouts") is "thinking 0 1" | "timeout 0 0"
   })
 }
+
+test "after a mistaken `end` that can't be reopened, leaving out the next gets back in step" {
+  with_game(() => {
+    _ = play(["think red", "advance 0:10", "end", "think yellow", "advance 0:05", "throw"])
+    expect_refused(["reopen"], "nothing_to_reopen")
+    expect_shown(["think red", "advance 0:10"], "end=2 extra=0 red=0:40.000 yellow=0:55.000")
+    expect_shown(["end"], "end=2 phase=over")
+  })
+}
+
+test "thinking during a timeout that nobody called can't be charged" {
+  with_game(() => {
+    expect_shown(["think red", "timeout red", "advance 0:40", "think red"], "red=1:00.000")
+    expect_refused(
+      ["retime 1 stop +0:40", "retime 2 start -0:40", "insert red 0:00 0:40"],
+      "overlap",
+    )
+  })
+}
+
+test "a retime refunds the rest of a timeout that was cut short, and acts again if it's repeated" {
+  with_game(() => {
+    _ = play(["think red", "timeout red", "advance 0:05", "think red", "advance 2:00"])
+    expect_shown(["retime 2 start +0:55"], "running=red red=-0:05.000")
+    expect_shown(["retime 2 start +0:55"], "red=0:50.000")
+    expect_shown(["retime 2 start -0:55"], "red=-0:05.000")
+  })
+}
