@@ -1,6 +1,8 @@
 // Which commands discard a game, and when.
 import server/scenarios
-import ./scene { expect_refused, operator, pick, play, send, short_game, status, with_game }
+import ./scene {
+  expect_refused, expect_shown, operator, pick, play, send, short_game, status, with_game,
+}
 
 with scenarios
 
@@ -11,6 +13,17 @@ test "a game can be abandoned in every phase" {
     expect operator("abandon") == "ok"
     expect status() == "error no_game"
     expect pick(operator(short_game), "phase stretch") == "waiting 0"
+  })
+}
+
+test "an abandoned timeout starts no clock" {
+  with_game(() => {
+    _ = play(["think red", "timeout red", "advance 0:30", "abandon", short_game])
+    expect_shown(
+      ["advance 1:00"],
+      "phase=waiting running=none stretch=0 timeout=0:00.000 red_timeouts=1",
+    )
+    expect operator("log") == "ok stretches=0 now=1:00.000"
   })
 }
 
@@ -35,6 +48,14 @@ test "a stray `clear` leaves a live game alone" {
 
     expect operator("abandon") == "ok"
     expect status() == "error no_game"
+  })
+}
+
+test "a game stays in play when all its thinking is refunded" {
+  with_game(() => {
+    expect_shown(["think red", "advance 0:10", "retime 1 start +0:10"], "running=red red=1:00.000")
+    expect_refused(["clear"], "game_in_play")
+    expect_shown(["advance 0:05"], "red=0:55.000")
   })
 }
 

@@ -11,6 +11,15 @@ fn last_log_line() -> Text {
   operator("log").lines().last() else panic("the log is empty")
 }
 
+test "a turn that a timeout split takes two moves" {
+  with_game(() => {
+    _ = play(["think red", "advance 0:40", "timeout red", "advance 1:30"])
+    expect_shown(["throw"], "stretch=2 red=-0:10.000 out=red")
+    expect_shown(["move 1 yellow"], "red=0:30.000 yellow=0:20.000 out=none")
+    expect_shown(["move 2 yellow"], "red=1:00.000 yellow=-0:10.000 out=yellow")
+  })
+}
+
 test "if a timeout finishes before a stretch is moved back, the next stretch needs moving too" {
   with_game(() => {
     _ = play(["think red", "advance 0:10", "timeout red", "advance 0:59"])
@@ -81,6 +90,31 @@ test "the edges of an end" {
     expect_shown(["insert yellow 0:40 0:50"], "end=1 phase=stone stretch=1 yellow=0:50.000")
     expect pick(last_log_line(), "stretch end") == "2 1"
     expect_refused(["retime 2 stop +0:10.001", "retime 1 start -0:00.001"], "outside_end")
+  })
+}
+
+test "an insert can't lie across two ends" {
+  with_game(() => {
+    _ = play(["think red", "throw", "advance 0:20", "end", "advance 0:20", "think yellow"])
+    expect_refused(["insert red 0:10 0:30"], "outside_end")
+    expect_shown(
+      ["insert red 0:10 0:20", "insert red 0:20 0:30"],
+      "running=yellow stretch=2 red=0:40.000",
+    )
+    expect operator("log").lines()[3..].map(line => pick(line, "stretch end")) == ["3 1", "4 2"]
+  })
+}
+
+test "`reopen` takes in the wait before a tie" {
+  with_game(() => {
+    _ = play(["think red", "end", "think yellow", "advance 0:10", "end"])
+    _ = play(["advance 0:20", "tie", "advance 0:10"])
+    expect_refused(["insert red 0:15 0:35"], "outside_end")
+    expect_shown(
+      ["reopen", "insert red 0:15 0:35"],
+      "end=2 extra=0 phase=stone red=0:40.000 yellow=0:50.000",
+    )
+    expect_shown(["end", "tie"], "end=3 extra=1 red=0:30.000 yellow=0:30.000")
   })
 }
 

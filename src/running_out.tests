@@ -40,6 +40,16 @@ test "the teams may run out in different allowances" {
   })
 }
 
+test "the teams may run out in different extra ends" {
+  with_game(() => {
+    _ = play(["think red", "end", "think red", "end", "tie", "think yellow", "advance 0:30", "end"])
+    expect heading_after(["tie", "think red", "advance 0:45", "end"])
+      == "ok stretches=4 now=1:15.000 first_out=yellow"
+    expect heading_after(["move 3 red"]) == "ok stretches=4 now=1:15.000"
+    expect heading_after(["move 4 yellow"]) == "ok stretches=4 now=1:15.000 first_out=red"
+  })
+}
+
 test "a team may run out first by a millisecond" {
   with_game(() => {
     (first, second) = each(("red", "yellow"), ("yellow", "red"))
