@@ -3,40 +3,15 @@
 // A game keeps no totals. It records each stretch of thinking, and works the clocks out from those.
 must only panic explicitly
 
+import ./allowances { End, Period, Rules, max_ends }
 import ./millis { Millis, Shift }
 import ./refusal { Refusal }
 import ./span { NonemptySpan, Span }
 
-// These quotas are far beyond any real game, which has about 16 stretches in each of 10 ends.
-pub const max_ends = 100  // This counts extra ends too.
+// This quota is far beyond any real game, which has about 16 stretches in each of 10 ends.
 pub const max_stretches = 5_000
 
 pub type Team = red | yellow
-pub type End = Int where 1 <= it <= max_ends
-pub type Length = Millis where it > 0
-
-// What the operator supplies for a game. Each team gets the same.
-pub data Rules {
-  ends: End,             // in regular play
-  time: Length,          // for all of regular play
-  extra_time: Length,    // for each extra end
-  timeouts: Size,        // in all of regular play
-  extra_timeouts: Size,  // in each extra end
-  timeout_length: Length,
-}
-
-// The ends that draw on the same allowances, which are all of regular play or else one extra end.
-data Period { first: End, last: End, time: Length, timeouts: Size }
-
-fn Rules.period_of(self, end: End) -> Period {
-  if end <= @ends {
-    Period { first: 1, last: @ends, time: @time, timeouts: @timeouts }
-  } else {
-    Period { first: end, last: end, time: @extra_time, timeouts: @extra_timeouts }
-  }
-}
-
-fn Period.has(self, end: End) -> Bool { @first <= end <= @last }
 
 // One unbroken run of one team's clock.
 pub data Stretch { team: Team, end: End, span: Span }

@@ -1,5 +1,6 @@
 // Compares a Game with the timekeeper.
-import ./game { Game, Rules, Team }
+import ./allowances { Rules }
+import ./game { Game, Team }
 import ./span { Span }
 import ./timekeeper { Few, Step, Timekeeper, any_step, extra_time, regular_time, timeout_length }
 

@@ -1,5 +1,6 @@
 // Turns lines into requests, and a game into the lines that describe it. README.md lists them all.
-import ./game { Edge, End, Game, Length, Rules, Team }
+import ./allowances { End, Length, Rules }
+import ./game { Edge, Game, Team }
 import ./millis { Millis, Shift }
 import ./refusal { Refusal }
 import ./span { NonemptySpan, Span }
