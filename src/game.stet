@@ -7,16 +7,10 @@ import ./allowances { End, Period, Rules, max_ends }
 import ./millis { Millis, Shift }
 import ./refusal { Refusal }
 import ./span { NonemptySpan, Span }
+import ./stretch { Edge, Stretch, Team, charged_by, lengths_fit, one_at_a_time }
 
 // This quota is far beyond any real game, which has about 16 stretches in each of 10 ends.
 pub const max_stretches = 5_000
-
-pub type Team = red | yellow
-
-// One unbroken run of one team's clock.
-pub data Stretch { team: Team, end: End, span: Span }
-
-pub type Edge = start | stop
 
 // The span is the time that it has actually run.
 data Timeout { team: Team, end: End, span: Span }
@@ -133,17 +127,6 @@ pub fn Game.new(rules: Rules, now: Millis) -> Game {
 pub spec fn Game.charged(self, team: Team, first: Int, last: Int) -> Int {
   @stretches.sum(stretch => {
     if stretch.team == team and first <= stretch.end <= last { stretch.span.length() } else { 0 }
-  })
-}
-
-// For claims: the part of that which had been spent by that game time.
-spec fn charged_by(stretches: [Stretch], team: Team, first: Int, last: Int, time: Int) -> Int {
-  stretches.sum(stretch => {
-    if stretch.team == team and first <= stretch.end <= last {
-      max(min(stretch.span.stop, time) - stretch.span.start, 0)
-    } else {
-      0
-    }
   })
 }
 
@@ -809,51 +792,6 @@ pub proof fn no_moment_is_charged_twice(game: Game, moment: Int) {
   claim if game.timeouts.any(timeout => timeout.span.covers(moment)) { charges == 0 }
 
   one_at_a_time(game.stretches, moment)
-}
-
-spec fn are_apart(stretches: [Stretch]) -> Bool {
-  every later in 0..stretches.size, earlier in 0..later {
-    a = stretches[earlier].span
-    b = stretches[later].span
-    max(a.start, b.start) >= min(a.stop, b.stop)
-  }
-}
-
-spec fn charged_before(stretches: [Stretch], time: Int) -> Int {
-  stretches.sum(stretch => min(stretch.span.stop, time) - min(stretch.span.start, time))
-}
-
-proof fn one_at_a_time(stretches: [Stretch], moment: Int) {
-  require are_apart(stretches)
-  claim stretches.count(stretch => stretch.span.covers(moment)) <= 1
-
-  if stretches.size > 0 { one_at_a_time(stretches[..stretches.size - 1], moment) }
-}
-
-proof fn charge_for_a_moment(stretches: [Stretch], moment: Int) {
-  claim charged_before(stretches, moment + 1) - charged_before(stretches, moment)
-    == stretches.count(stretch => stretch.span.covers(moment))
-
-  if stretches.size > 0 { charge_for_a_moment(stretches[..stretches.size - 1], moment) }
-}
-
-proof fn charges_keep_pace(stretches: [Stretch], time: Int) {
-  require are_apart(stretches), time >= 0
-  claim charged_before(stretches, time) <= time
-
-  if time > 0 {
-    charges_keep_pace(stretches, time - 1)
-    charge_for_a_moment(stretches, time - 1)
-    one_at_a_time(stretches, time - 1)
-  }
-}
-
-// Stretches that don't overlap can't add up to more than the time that they lie in.
-proof fn lengths_fit(stretches: [Stretch], time: Int) {
-  require are_apart(stretches), time >= 0, every stretch in stretches { stretch.span.stop <= time }
-  claim stretches.sum(stretch => stretch.span.length()) <= time
-
-  charges_keep_pace(stretches, time)
 }
 
 // ## Rules about two calls

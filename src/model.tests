@@ -1,7 +1,8 @@
 // Compares a Game with the timekeeper.
 import ./allowances { Rules }
-import ./game { Game, Team }
+import ./game { Game }
 import ./span { Span }
+import ./stretch { Team }
 import ./timekeeper { Few, Step, Timekeeper, any_step, extra_time, regular_time, timeout_length }
 
 fn follow(edit game: Game, step: Step) -> Bool {

@@ -1,9 +1,10 @@
 // Turns lines into requests, and a game into the lines that describe it. README.md lists them all.
 import ./allowances { End, Length, Rules }
-import ./game { Edge, Game, Team }
+import ./game { Game }
 import ./millis { Millis, Shift }
 import ./refusal { Refusal }
 import ./span { NonemptySpan, Span }
+import ./stretch { Edge, Team }
 
 pub type Request = status | log | login(token: Text) | command(Command)
 

@@ -3,8 +3,8 @@
 import fake_net
 import sim
 import server/scenarios { wait, write_bytes }
-import ./game { Team }
 import ./scene { with_flags }
+import ./stretch { Team }
 import ./timekeeper { Step, Timekeeper, any_step, extra_time, regular_time, timeout_length }
 
 with scenarios

@@ -1,10 +1,11 @@
 // The state that all connections share. A change runs on a draft, one at a time, so a command
 // that's refused leaves the state as it was.
 import shared_state { SharedState, Visitor }
-import ./game { Game, Team }
+import ./game { Game }
 import ./millis { Millis, max_millis }
 import ./protocol { Command }
 import ./refusal { Refusal }
+import ./stretch { Team }
 
 pub shared port Shared = SharedState<State>
 

@@ -2,7 +2,7 @@
 // tick at a time, and marks on a tape what each tick went to. The timekeeper calls none of the
 // game's code.
 import sim
-import ./game { Edge, Team }
+import ./stretch { Edge, Team }
 
 pub type Few = Int where 0 <= it <= 2
 
