@@ -3,6 +3,8 @@
 // A game keeps no totals. It records each stretch of thinking, and works the clocks out from those.
 must only panic explicitly
 
+part game/clocks, game/running_out
+
 import ./allowances { End, Period, Rules, max_ends }
 import ./millis { Millis, Shift }
 import ./refusal { Refusal }
@@ -130,14 +132,6 @@ pub spec fn Game.charged(self, team: Team, first: Int, last: Int) -> Int {
   })
 }
 
-// For claims: the record shows that the team had used up an allowance by that game time.
-spec fn Game.was_out_by(self, team: Team, time: Int) -> Bool {
-  charged_by(@stretches, team, 1, @rules.ends, time) >= @rules.time
-    or any end in @rules.ends + 1..=max_ends {
-      charged_by(@stretches, team, end, end, time) >= @rules.extra_time
-    }
-}
-
 // For claims: the team's clock runs.
 pub spec fn Game.is_thinking(self, team: Team) -> Bool {
   @phase is :thinking and @latest_stretch()?.team == team
@@ -238,158 +232,6 @@ fn Game.is_mid_end(self) -> Bool { @phase is not (:waiting | :over) }
 pub fn Game.is_in_play(self) -> Bool { @latest > 0 and @phase is not :over }
 
 pub fn Game.game_time(self) -> Millis { @now - @started }
-
-// Whether the stretch with that number is still growing.
-pub fn Game.is_running(self, number: Int) -> Bool { @phase is :thinking and number == @latest }
-
-pub fn Game.running(self) -> Team? {
-  claim every team: Team { (result == team) == @is_thinking(team) }
-
-  if @phase is :thinking { @stretches[@latest - 1].team } else { none }
-}
-
-// What's left of the allowance that `end` draws on. It's negative if the team has gone over.
-pub fn Game.time_left(self, team: Team, end: End) -> Int {
-  claim if end <= @rules.ends { result == @rules.time - @charged(team, 1, @rules.ends) }
-  claim if end > @rules.ends { result == @rules.extra_time - @charged(team, end, end) }
-
-  period = @rules.period_of(end)
-  period.time - @stretches.sum(stretch => {
-    if stretch.team == team and period.has(stretch.end) { stretch.span.length() } else { 0 }
-  })
-}
-
-// This is worked out from the stretches each time, so a correction can set it or clear it.
-pub fn Game.has_run_out(self, team: Team) -> Bool {
-  claim result
-    == (@charged(team, 1, @rules.ends) >= @rules.time
-      or any end in @rules.ends + 1..=max_ends { @charged(team, end, end) >= @rules.extra_time })
-
-  for end in @rules.ends..=max(@rules.ends, @end) {
-    if @time_left(team, end) <= 0 { return true }
-  }
-
-  false
-}
-
-// If both teams are out, returns the one that used up an allowance at the earlier game time.
-pub fn Game.first_out(self) -> Team? {
-  claim (result is not none) == (@has_run_out(:red) and @has_run_out(:yellow))
-
-  // No team forfeits unless it was out before the other was, so there are no ties.
-  claim if result is some(loser) {
-    every winner: Team, time: Int {
-      if winner != loser and @was_out_by(winner, time) { @was_out_by(loser, time - 1) }
-    }
-  }
-
-  red = try @ran_out_at(:red)
-  yellow = try @ran_out_at(:yellow)
-  if red < yellow { :red } else { :yellow }
-}
-
-// The game time at which the team first used up an allowance. Ends follow one another, so that's in
-// the earliest allowance that it used up.
-fn Game.ran_out_at(self, team: Team) -> Millis? {
-  claim (result is not none) == @has_run_out(team)
-  claim if result is some(out) {
-    every time: Int { @was_out_by(team, time) == (time >= out) }
-  }
-
-  claim if result is some(out) {
-    any stretch in @stretches { stretch.team == team and stretch.span.covers(out - 1) }
-  }
-
-  for end in @rules.ends..=max(@rules.ends, @end) {
-    invariant if end > @rules.ends { @charged(team, 1, @rules.ends) < @rules.time }
-    invariant every earlier in @rules.ends + 1..end {
-      @charged(team, earlier, earlier) < @rules.extra_time
-    }
-
-    if @time_left(team, end) <= 0 {
-      out = @used_up_at(team, @rules.period_of(end))
-
-      // Until then, later ends had been charged nothing, and earlier ones too little.
-      prove every stretch in @stretches {
-        if stretch.end > end { stretch.span.start >= out }
-      }
-
-      prove every time: Int, later: Int {
-        if time < out and later > end { charged_by(@stretches, team, later, later, time) == 0 }
-      }
-
-      prove every time: Int, first: Int, last: Int {
-        charged_by(@stretches, team, first, last, time) <= @charged(team, first, last)
-      }
-
-      return out
-    }
-  }
-
-  none
-}
-
-// Inserts and retimes leave the stretches in no order, so this searches the game time by halves.
-fn Game.used_up_at(self, team: Team, period: Period) -> Millis {
-  proved require @charged(team, period.first, period.last) >= period.time
-  claim every time: Int {
-    (charged_by(@stretches, team, period.first, period.last, time) >= period.time)
-      == (time >= result)
-  }
-
-  claim any stretch in @stretches {
-    stretch.team == team and period.has(stretch.end) and stretch.span.covers(result - 1)
-  }
-
-  var early: Millis = 0, late = @game_time()
-  while late - early > 1 {
-    invariant charged_by(@stretches, team, period.first, period.last, early) < period.time
-    invariant charged_by(@stretches, team, period.first, period.last, late) >= period.time
-
-    middle = (early + late) / 2
-    if @used_by(team, period, middle) < period.time { early = middle } else { late = middle }
-  }
-
-  late
-}
-
-// How much of that allowance the team had used by that game time.
-fn Game.used_by(self, team: Team, period: Period, time: Millis) -> Int {
-  claim result == charged_by(@stretches, team, period.first, period.last, time)
-
-  @stretches.sum(stretch => {
-    if stretch.team == team and period.has(stretch.end) { stretch.span.length_by(time) } else { 0 }
-  })
-}
-
-// How many more timeouts the team may call, in regular play or in the current extra end.
-pub fn Game.timeouts_left(self, team: Team) -> Int {
-  claim if @end <= @rules.ends {
-    result == @rules.timeouts - @timeouts_taken(team, 1, @rules.ends)
-  }
-
-  claim if @end > @rules.ends {
-    result == @rules.extra_timeouts - @timeouts_taken(team, @end, @end)
-  }
-
-  claim result >= 0
-
-  @timeouts_left_in(team, @end)
-}
-
-// What's left of the timeouts that `end` draws on.
-fn Game.timeouts_left_in(self, team: Team, end: End) -> Int {
-  period = @rules.period_of(end)
-  period.timeouts - @timeouts.count(timeout => timeout.team == team and period.has(timeout.end))
-}
-
-// How much longer the current timeout lasts, or 0 if there isn't one.
-pub fn Game.timeout_clock(self) -> Int {
-  claim 0 <= result <= @rules.timeout_length
-  claim (result > 0) == (@phase is :timeout)
-
-  if @phase is :timeout { @timeout_ends - @now } else { 0 }
-}
 
 // ## Time
 
