@@ -3,7 +3,7 @@
 // A game keeps no totals. It records each stretch of thinking, and works the clocks out from those.
 must only panic explicitly
 
-part game/clocks, game/running_out
+part game/clocks, game/running_out, game/passing_time, game/play
 
 import ./allowances { End, Period, Rules, max_ends }
 import ./millis { Millis, Shift }
@@ -137,16 +137,6 @@ pub spec fn Game.is_thinking(self, team: Team) -> Bool {
   @phase is :thinking and @latest_stretch()?.team == team
 }
 
-// For claims: how long the team will think between now and `later`, if no command comes.
-pub spec fn Game.thinks_for(self, team: Team, later: Int) -> Int {
-  if @latest_stretch()?.team != team { return 0 }
-  match @phase {
-    :thinking => later - @now
-    :timeout => max(later - @timeout_ends, 0)
-    :waiting | :stone | :over => 0
-  }
-}
-
 // For claims: the team's timeouts in the ends from `first` to `last`.
 pub spec fn Game.timeouts_taken(self, team: Team, first: Int, last: Int) -> Int {
   @timeouts.count(timeout => timeout.team == team and first <= timeout.end <= last)
@@ -232,202 +222,6 @@ fn Game.is_mid_end(self) -> Bool { @phase is not (:waiting | :over) }
 pub fn Game.is_in_play(self) -> Bool { @latest > 0 and @phase is not :over }
 
 pub fn Game.game_time(self) -> Millis { @now - @started }
-
-// ## Time
-
-// This is the only way for time to be charged.
-pub fn Game.advance_to(edit self, now: Millis) {
-  require now >= @now
-  claim @now == now and @end == old @end and @rules == old @rules
-
-  // The team that's thinking is charged exactly the time that passed, and nobody else anything.
-  claim every team: Team, first: Int, last: Int {
-    @charged(team, first, last)
-      == (old self).charged(team, first, last)
-        + if first <= @end <= last { (old self).thinks_for(team, now) } else { 0 }
-  }
-
-  // Time alone never stops a clock, and starts one only at the end of a timeout.
-  claim if old @phase is :timeout and now >= old @timeout_ends {
-    @phase is :thinking
-      and @stretches.size == old @stretches.size + 1
-      and @latest == @stretches.size
-  } else {
-    @phase == old @phase and @stretches.size == old @stretches.size and @latest == old @latest
-  }
-
-  claim @latest_stretch()?.team == (old self).latest_stretch()?.team
-
-  // The two clocks never both move.
-  claim @charged(:red, 1, max_ends) == (old self).charged(:red, 1, max_ends)
-    or @charged(:yellow, 1, max_ends) == (old self).charged(:yellow, 1, max_ends)
-
-  // A timeout runs down by just the time that passed.
-  claim @timeout_clock() == max((old self).timeout_clock() - (now - old @now), 0)
-
-  // Both clocks rest for the whole of a timeout.
-  claim if old @phase is :timeout and now - old @now <= (old self).timeout_clock() {
-    @has_charges_of(old self)
-  }
-
-  // Only an end that's still being played lasts any longer.
-  claim every index, span in old @end_spans {
-    is_current = index + 1 == @end and @phase is not :over
-    @end_spans[index] == if is_current { Span { ..span, stop: @game_time() } } else { span }
-  }
-
-  time = now - @started
-  if @phase is not :over { @end_spans[@end - 1].stop = time }
-  match @phase {
-    :thinking => @stretches[@latest - 1].span.stop = time
-    :timeout if now < @timeout_ends => @timeouts[@timeouts.size - 1].span.stop = time
-    :timeout => {
-      restart = @timeout_ends - @started
-      @timeouts[@timeouts.size - 1].span.stop = restart
-      interrupted = @stretches[@latest - 1].team
-      span = Span { start: restart, stop: time }
-      @stretches.push(Stretch { team: interrupted, end: @end, span })
-      @latest = @stretches.size
-      @phase = :thinking
-    }
-    :waiting | :stone | :over => {}
-  }
-
-  @now = now
-}
-
-// ## Play
-
-// Starts a team's clock. The other's clock, or a timeout, stops at the same instant.
-pub fn Game.think(edit self, team: Team) {
-  claim succeeds
-    == (old @phase is not :over
-      and not (old self).is_thinking(team)
-      and old @stretches.size < max_stretches)
-  claim if succeeds { @is_thinking(team) and @latest == @stretches.size }
-  claim if succeeds {
-    @stretches == old @stretches + [Stretch { team, end: @end, span: Span.at(@game_time()) }]
-  }
-
-  claim @has_charges_of(old self)
-
-  if @phase is :over { fail Refusal.game_over }
-  if @running() == team { fail Refusal.already_thinking }
-  if @stretches.size >= max_stretches { fail Refusal.game_full }
-  @stretches.push(Stretch { team, end: @end, span: Span.at(@game_time()) })
-  @latest = @stretches.size
-  @phase = :thinking
-}
-
-// A throw also ends a timeout, which would otherwise start a clock while the stone moves.
-pub fn Game.throw(edit self) {
-  claim succeeds == (old @phase is :thinking | :timeout)
-  claim if succeeds { @phase is :stone }
-  claim @has_charges_of(old self)
-
-  if @phase is not (:thinking | :timeout) { fail Refusal.no_clock_running }
-  @phase = :stone
-}
-
-// Stops the running clock, which starts again when the timeout is up.
-pub fn Game.call_timeout(edit self, team: Team) {
-  claim succeeds
-    == (old @phase is :thinking
-      and (old self).timeouts_left(team) > 0
-      and old @stretches.size < max_stretches)
-  claim if succeeds {
-    @phase is :timeout and @timeout_clock() == @rules.timeout_length
-  }
-
-  claim if succeeds {
-    @timeouts == old @timeouts + [Timeout { team, end: @end, span: Span.at(@game_time()) }]
-  }
-
-  claim @has_charges_of(old self)
-
-  // It costs that team one timeout, and the other team none.
-  claim every each_team: Team {
-    cost = if succeeds and each_team == team { 1 } else { 0 }
-    @timeouts_left(each_team) == (old self).timeouts_left(each_team) - cost
-  }
-
-  if @phase is not :thinking { fail Refusal.no_clock_running }
-  if @timeouts_left(team) <= 0 { fail Refusal.no_timeouts_left }
-  if @stretches.size >= max_stretches { fail Refusal.game_full }
-  @timeouts.push(Timeout { team, end: @end, span: Span.at(@game_time()) })
-  @timeout_ends = @now + @rules.timeout_length
-  @phase = :timeout
-}
-
-// ## Ends
-
-pub fn Game.finish_end(edit self) {
-  claim succeeds == (old @phase is not (:waiting | :over))
-  claim if succeeds and old @end < @rules.ends { @phase is :waiting and @end == old @end + 1 }
-  claim if succeeds and old @end >= @rules.ends { @phase is :over and @end == old @end }
-  claim @end_spans == old @end_spans + if @end > old @end { [Span.at(@game_time())] } else { [] }
-  claim @has_charges_of(old self)
-
-  if not @is_mid_end() { fail Refusal.between_ends }
-  if @end < @rules.ends {
-    @end_spans.push(Span.at(@game_time()))
-    @end += 1
-    @phase = :waiting
-  } else {
-    @phase = :over
-  }
-}
-
-// Adds an extra end.
-pub fn Game.tie(edit self) {
-  claim succeeds == (old @phase is :over and old @end < max_ends)
-  claim if succeeds { @phase is :waiting and @end == old @end + 1 }
-  claim if succeeds { @end_spans == old @end_spans + [Span.at(@game_time())] }
-  claim @has_charges_of(old self)
-
-  // Both teams start it with the whole allowance, whatever they saved or overspent before.
-  claim if succeeds {
-    every team: Team { @time_left(team, @end) == @rules.extra_time }
-  }
-
-  claim if succeeds {
-    every team: Team { @timeouts_left(team) == @rules.extra_timeouts }
-  }
-
-  if @phase is not :over { fail Refusal.ends_remain }
-  if @end >= max_ends { fail Refusal.game_full }
-  @end_spans.push(Span.at(@game_time()))
-  @end += 1
-  @phase = :waiting
-}
-
-// Goes back into the latest end that was played, with both clocks at rest. Without this, finishing
-// an end by mistake would leave the game's real last end with no clock.
-pub fn Game.reopen_end(edit self) {
-  claim succeeds == (old @phase is :over or (old @phase is :waiting and old @end > 1))
-  claim if succeeds { @phase is :stone }
-  claim if succeeds {
-    @end == if old @phase is :over { old @end } else { old @end - 1 }
-  }
-
-  claim @has_charges_of(old self)
-
-  // The end goes on as if it had never been finished, and earlier ones are left alone.
-  claim if succeeds {
-    every index, span in @end_spans {
-      was = old @end_spans[index]
-      span == if index + 1 == @end { Span { ..was, stop: @game_time() } } else { was }
-    }
-  }
-
-  if @is_mid_end() { fail Refusal.nothing_to_reopen }
-  latest = @latest_stretch() else fail Refusal.nothing_to_reopen
-  time = @game_time()
-  @end = latest.end
-  @end_spans.truncate(@end)
-  @end_spans[@end - 1].stop = time
-  @phase = :stone
-}
 
 // ## Corrections
 
