@@ -1,9 +1,12 @@
-// One game's clocks, and the rules for changing them. Nothing here reads a real clock.
+// One game's record, and what always holds of it. Nothing in this module reads a real clock.
 //
 // A game keeps no totals. It records each stretch of thinking, and works the clocks out from those.
+// Only this file and its parts can write a Game, and the claims below the type bind them all.
 must only panic explicitly
 
-part game/clocks, game/running_out, game/passing_time, game/play, game/corrections
+part game/clocks, game/running_out                   // These read a game.
+part game/passing_time, game/play, game/corrections  // These change it.
+part game/terms, game/two_calls                      // These are only for proofs.
 
 import ./allowances { End, Period, Rules, max_ends }
 import ./millis { Millis, Shift }
@@ -123,79 +126,7 @@ pub fn Game.new(rules: Rules, now: Millis) -> Game {
   Game { rules, started: now, now }
 }
 
-// ## Reading the clocks
-
-// For claims: all that a team has been charged in the ends from `first` to `last`.
-pub spec fn Game.charged(self, team: Team, first: Int, last: Int) -> Int {
-  @stretches.sum(stretch => {
-    if stretch.team == team and first <= stretch.end <= last { stretch.span.length() } else { 0 }
-  })
-}
-
-// For claims: the team's clock runs.
-pub spec fn Game.is_thinking(self, team: Team) -> Bool {
-  @phase is :thinking and @latest_stretch()?.team == team
-}
-
-// For claims: the team's timeouts in the ends from `first` to `last`.
-pub spec fn Game.timeouts_taken(self, team: Team, first: Int, last: Int) -> Int {
-  @timeouts.count(timeout => timeout.team == team and first <= timeout.end <= last)
-}
-
-// For claims: nobody has been charged or refunded anything since `before`.
-pub spec fn Game.has_charges_of(self, before: Game) -> Bool {
-  every team: Team, first: Int, last: Int {
-    @charged(team, first, last) == before.charged(team, first, last)
-  }
-}
-
-// For claims: each stretch of `before` has kept its number and its end.
-pub spec fn Game.keeps_stretches_of(self, before: Game) -> Bool {
-  @stretches.size >= before.stretches.size
-    and every index, stretch in before.stretches { @stretches[index].end == stretch.end }
-}
-
-// For claims: each stretch of `before` has kept its start, and its stop unless it was running.
-pub spec fn Game.keeps_edges_of(self, before: Game) -> Bool {
-  @stretches.size >= before.stretches.size and every index, stretch in before.stretches {
-    was_running = before.phase is :thinking and index + 1 == before.latest
-    growth = if was_running { @now - before.now } else { 0 }
-    span = @stretches[index].span
-    span.start == stretch.span.start and span.stop == stretch.span.stop + growth
-  }
-}
-
-// For claims: each timeout of `before` has kept its end, and grown just by the time that it ran.
-spec fn Game.keeps_timeouts_of(self, before: Game) -> Bool {
-  @timeouts.size >= before.timeouts.size and every index, timeout in before.timeouts {
-    is_latest = index == before.timeouts.size - 1
-    growth = if is_latest { min(@now - before.now, before.timeout_clock()) } else { 0 }
-    kept = @timeouts[index]
-    kept.end == timeout.end
-      and kept.span.start == timeout.span.start
-      and kept.span.stop == timeout.span.stop + growth
-  }
-}
-
-// For claims: the span lies wholly in that end.
-spec fn Game.lies_in(self, span: Span, end: Int) -> Bool {
-  @end_spans.get(end - 1) is some(bounds)
-    and bounds.start <= span.start
-    and span.stop <= bounds.stop
-}
-
-// For claims: the span overlaps no timeout, and no stretch but the one with that number.
-spec fn Game.is_free_for(self, number: Int, span: Span) -> Bool {
-  (every timeout in @timeouts { not span.overlaps(timeout.span) })
-    and every index, stretch in @stretches {
-      index + 1 == number or not span.overlaps(stretch.span)
-    }
-}
-
-// For claims: the end that the latest stretch was in, or 0.
-spec fn Game.latest_end_played(self) -> Int {
-  if @phase is :waiting { @end - 1 } else { @end }
-}
+// ## Where the game stands
 
 pub fn Game.latest_stretch(self) -> Stretch? { @stretches.get(@latest - 1) }
 
@@ -217,76 +148,4 @@ pub proof fn no_moment_is_charged_twice(game: Game, moment: Int) {
   claim if game.timeouts.any(timeout => timeout.span.covers(moment)) { charges == 0 }
 
   one_at_a_time(game.stretches, moment)
-}
-
-// ## Rules about two calls
-// Nothing calls these. They're here to be proved.
-
-// It makes no difference how often a game is brought up to date. So what a scoreboard was shown is
-// what the next command starts from, and a refused command loses no time.
-pub fn time_adds_up(game: Game, sooner: Millis, later: Millis) -> Bool {
-  require game.now <= sooner <= later
-  claim result
-
-  var in_steps = copy game, at_once = copy game
-  in_steps.advance_to(sooner)
-  in_steps.advance_to(later)
-  at_once.advance_to(later)
-  in_steps == at_once
-}
-
-// A mistaken correction does no lasting harm.
-pub fn moving_back_undoes_a_move(game: Game, number: Int, team: Team) -> Bool {
-  claim result
-
-  var changed = copy game
-  changed.move_stretch(number, team) catch _ { return true }
-  changed.move_stretch(number, game.stretches[number - 1].team) catch _ { return false }
-  changed == game
-}
-
-// On a real clock, time passes before the opposite shift arrives. It makes no difference.
-pub fn shifting_back_undoes_a_retime(
-  game: Game,
-  number: Int,
-  edge: Edge,
-  shift: Shift,
-  later: Millis,
-) -> Bool {
-  require game.now <= later
-  claim result
-
-  var changed = copy game, untouched = copy game
-  changed.retime(number, edge, shift) catch _ { return true }
-  changed.advance_to(later)
-  changed.retime(number, edge, -shift) catch _ { return false }
-  untouched.advance_to(later)
-  changed == untouched and (later > game.now or changed == game)
-}
-
-// A timeout can be moved back too, even if it has finished in the meantime.
-pub fn moving_back_restores_a_timeout(game: Game, team: Team, later: Millis) -> Bool {
-  require game.now <= later
-  claim result
-
-  var changed = copy game, untouched = copy game
-  changed.move_timeout(team) catch _ { return true }
-  changed.advance_to(later)
-  changed.move_timeout(game.timeouts[game.timeouts.size - 1].team) catch _ { return false }
-  untouched.advance_to(later)
-  changed == untouched and (later > game.now or changed == game)
-}
-
-// A mistaken `end`, or a `tie` after it, only leaves the clocks at rest.
-pub fn reopening_undoes_an_end(game: Game, is_tied: Bool) -> Bool {
-  claim result
-
-  var changed = copy game
-  changed.finish_end() catch _ { return true }
-  if is_tied {
-    changed.tie() catch _ { return true }
-  }
-
-  changed.reopen_end() catch _ { return false }
-  changed == Game { ..game, phase: :stone }
 }
