@@ -69,7 +69,7 @@ pub spec fn Game.keeps_edges_of(self, before: Game) -> Bool {
 }
 
 // Each timeout of `before` has kept its end, and grown just by the time that it ran.
-spec fn Game.keeps_timeouts_of(self, before: Game) -> Bool {
+pub spec fn Game.keeps_timeouts_of(self, before: Game) -> Bool {
   @timeouts.size >= before.timeouts.size and every index, timeout in before.timeouts {
     is_latest = index == before.timeouts.size - 1
     growth = if is_latest { min(@now - before.now, before.timeout_clock()) } else { 0 }
