@@ -27,6 +27,7 @@ pub type Phase =
   | timeout   // The latest stretch was interrupted.
   | over      // The last end is over, unless the operator declares a tie.
 
+// `started` and `now` are on the server's clock. Every other time in a game is a game time.
 pub type Game {
   pub readonly rules: Rules,
   pub readonly started: Millis,
@@ -60,7 +61,7 @@ pub type Game {
   claim every index, stretch in @stretches { @is_free_for(index + 1, stretch.span) }
 
   // Between them, the teams are never charged for more time than has passed.
-  claim @stretches.sum(stretch => stretch.span.length()) <= @now - @started
+  claim @stretches.sum(stretch => stretch.span.length()) <= @game_time()
   claim @stretches.size <= max_stretches
   claim every stretch in @stretches { stretch.end <= @latest_end_played() }
   claim (@latest_stretch()?.end else 0) == @latest_end_played()
@@ -71,7 +72,7 @@ pub type Game {
   claim every team: Team, end: Int {
     if end > @rules.ends { @timeouts_taken(team, end, end) <= @rules.extra_timeouts }
   }
-  claim if @phase is :timeout { @now < @timeout_ends <= @now + @rules.timeout_length }
+  claim if @phase is :timeout { 0 < @timeout_ends - @game_time() <= @rules.timeout_length }
 
   // There's room for the stretch that follows a timeout.
   claim if @phase is :timeout { @stretches.size < max_stretches }
@@ -135,6 +136,7 @@ fn Game.is_mid_end(self) -> Bool { @phase is not (:waiting | :over) }
 // A game is in play from when a clock first starts, between ends too, except while it's over.
 pub fn Game.is_in_play(self) -> Bool { @latest > 0 and @phase is not :over }
 
+// How long it has been since `new`.
 pub fn Game.game_time(self) -> Millis { @now - @started }
 
 // ## No moment is charged twice
@@ -144,7 +146,7 @@ pub fn Game.game_time(self) -> Millis { @now - @started }
 pub proof fn no_moment_is_charged_twice(game: Game, moment: Int) {
   spec charges = game.stretches.count(stretch => stretch.span.covers(moment))
   claim charges <= 1
-  claim if charges > 0 { 0 <= moment < game.now - game.started }
+  claim if charges > 0 { 0 <= moment < game.game_time() }
   claim if game.timeouts.any(timeout => timeout.span.covers(moment)) { charges == 0 }
 
   one_at_a_time(game.stretches, moment)

@@ -47,5 +47,5 @@ pub fn Game.timeout_clock(self) -> Int {
   claim 0 <= result <= @rules.timeout_length
   claim (result > 0) == (@phase is :timeout)
 
-  if @phase is :timeout { @timeout_ends - @now } else { 0 }
+  if @phase is :timeout { @timeout_ends - @game_time() } else { 0 }
 }

@@ -143,7 +143,7 @@ pub fn Game.retime(edit self, number: Int, edge: Edge, shift: Shift) {
   span = Span { start, stop }
   if @would_overlap(number, span) { fail Refusal.overlap }
   @stretches[number - 1].span = span
-  proof lengths_fit(@stretches, @now - @started)
+  proof lengths_fit(@stretches, before.game_time())
 }
 
 // Records thinking that no clock caught. The new stretch takes the next number.
@@ -179,7 +179,7 @@ pub fn Game.insert(edit self, team: Team, span: NonemptySpan) {
   reserved = if @phase is :timeout { 1 } else { 0 }  // for the stretch that follows it
   if @stretches.size + reserved >= max_stretches { fail Refusal.game_full }
   @stretches.push(Stretch { team, end: index + 1, span })
-  proof lengths_fit(@stretches, @now - @started)
+  proof lengths_fit(@stretches, before.game_time())
 }
 
 // Whether a timeout or another stretch is in the way of giving stretch `number` that span.

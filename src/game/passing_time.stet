@@ -14,7 +14,7 @@ pub fn Game.advance_to(edit self, now: Millis) {
   }
 
   // Time alone never stops a clock, and starts one only at the end of a timeout.
-  claim if old @phase is :timeout and now >= old @timeout_ends {
+  claim if old @phase is :timeout and @game_time() >= old @timeout_ends {
     @phase is :thinking
       and @stretches.size == old @stretches.size + 1
       and @latest == @stretches.size
@@ -42,16 +42,15 @@ pub fn Game.advance_to(edit self, now: Millis) {
     @end_spans[index] == if is_current { Span { ..span, stop: @game_time() } } else { span }
   }
 
-  time = now - @started
+  time = @game_time() + (now - @now)
   if @phase is not :over { @end_spans[@end - 1].stop = time }
   match @phase {
     :thinking => @stretches[@latest - 1].span.stop = time
-    :timeout if now < @timeout_ends => @timeouts[@timeouts.size - 1].span.stop = time
+    :timeout if time < @timeout_ends => @timeouts[@timeouts.size - 1].span.stop = time
     :timeout => {
-      restart = @timeout_ends - @started
-      @timeouts[@timeouts.size - 1].span.stop = restart
+      @timeouts[@timeouts.size - 1].span.stop = @timeout_ends
       interrupted = @stretches[@latest - 1].team
-      span = Span { start: restart, stop: time }
+      span = Span { start: @timeout_ends, stop: time }
       @stretches.push(Stretch { team: interrupted, end: @end, span })
       @latest = @stretches.size
       @phase = :thinking
@@ -65,9 +64,10 @@ pub fn Game.advance_to(edit self, now: Millis) {
 // For claims: how long the team will think between now and `later`, if no command comes.
 pub spec fn Game.thinks_for(self, team: Team, later: Int) -> Int {
   if @latest_stretch()?.team != team { return 0 }
+  wait = later - @now
   match @phase {
-    :thinking => later - @now
-    :timeout => max(later - @timeout_ends, 0)
+    :thinking => wait
+    :timeout => max(@game_time() + wait - @timeout_ends, 0)
     :waiting | :stone | :over => 0
   }
 }

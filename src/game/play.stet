@@ -60,7 +60,7 @@ pub fn Game.call_timeout(edit self, team: Team) {
   if @timeouts_left(team) <= 0 { fail Refusal.no_timeouts_left }
   if @stretches.size >= max_stretches { fail Refusal.game_full }
   @timeouts.push(Timeout { team, end: @end, span: Span.at(@game_time()) })
-  @timeout_ends = @now + @rules.timeout_length
+  @timeout_ends = @game_time() + @rules.timeout_length
   @phase = :timeout
 }
 
