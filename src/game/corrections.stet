@@ -1,6 +1,18 @@
 // The four ways to correct a game's record.
 part of game
 
+// For claims: every allowance but the one that `end` draws on is as it was in `before`.
+//
+// This is the brief's rule that a correction to regular play leaves extra-end allowances untouched.
+// Each correction to a stretch claims it.
+spec fn Game.has_other_allowances_of(self, before: Game, end: End) -> Bool {
+  every team: Team, other: End {
+    if other != end and max(other, end) > @rules.ends {
+      @time_left(team, other) == before.time_left(team, other)
+    }
+  }
+}
+
 // Charges a stretch to `team`, in place of the other. Stretches are numbered from 1. If it's the
 // one that's running, or that a timeout interrupted, it's also `team`'s clock that runs on.
 pub fn Game.move_stretch(edit self, number: Int, team: Team) {
@@ -31,15 +43,7 @@ pub fn Game.move_stretch(edit self, number: Int, team: Team) {
       == (old self).time_left(:red, end) + (old self).time_left(:yellow, end)
   }
 
-  // A correction to regular play leaves every extra end's allowances untouched.
-  claim if succeeds and old @stretches[number - 1].end <= @rules.ends {
-    every each_team: Team, end: End {
-      if end > @rules.ends {
-        @time_left(each_team, end) == (old self).time_left(each_team, end)
-      }
-    }
-  }
-
+  // Only that end's allowance changes, so a correction to regular play touches no extra end's.
   claim if succeeds {
     @has_other_allowances_of(old self, old @stretches[number - 1].end)
   }
@@ -198,14 +202,5 @@ spec fn Game.adds_charge_to(self, before: Game, team: Team, end: End, amount: In
   every each_team: Team, first: Int, last: Int {
     @charged(each_team, first, last) - before.charged(each_team, first, last)
       == if each_team == team and first <= end <= last { amount } else { 0 }
-  }
-}
-
-// For claims: every allowance but the one that `end` draws on is as it was in `before`.
-spec fn Game.has_other_allowances_of(self, before: Game, end: End) -> Bool {
-  every team: Team, other: End {
-    if other != end and max(other, end) > @rules.ends {
-      @time_left(team, other) == before.time_left(team, other)
-    }
   }
 }

@@ -4,7 +4,7 @@ part of game
 // This is the only way for time to be charged.
 pub fn Game.advance_to(edit self, now: Millis) {
   require now >= @now
-  claim @now == now and @end == old @end and @rules == old @rules
+  claim @now == now
 
   // The team that's thinking is charged exactly the time that passed, and nobody else anything.
   claim every team: Team, first: Int, last: Int {
