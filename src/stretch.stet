@@ -11,19 +11,20 @@ pub data Stretch { team: Team, end: End, span: Span }
 
 pub type Edge = start | stop
 
+// For claims: how much of the stretch had been spent by that game time. This checks
+// `Span.length_by`, so it mustn't call it.
+spec fn Stretch.spent_by(self, time: Int) -> Int { max(min(@span.stop, time) - @span.start, 0) }
+
 // For claims: what a team had been charged by that game time, in the ends from `first` to `last`.
 pub spec fn charged_by(stretches: [Stretch], team: Team, first: Int, last: Int, time: Int) -> Int {
   stretches.sum(stretch => {
-    if stretch.team == team and first <= stretch.end <= last {
-      max(min(stretch.span.stop, time) - stretch.span.start, 0)
-    } else {
-      0
-    }
+    if stretch.team == team and first <= stretch.end <= last { stretch.spent_by(time) } else { 0 }
   })
 }
 
-spec fn charged_before(stretches: [Stretch], time: Int) -> Int {
-  stretches.sum(stretch => min(stretch.span.stop, time) - min(stretch.span.start, time))
+// For claims: the same, for both teams and every end.
+spec fn total_spent_by(stretches: [Stretch], time: Int) -> Int {
+  stretches.sum(stretch => stretch.spent_by(time))
 }
 
 // For claims: no two of the stretches overlap.
@@ -45,7 +46,7 @@ pub proof fn one_at_a_time(stretches: [Stretch], moment: Int) {
 }
 
 proof fn charge_for_a_moment(stretches: [Stretch], moment: Int) {
-  claim charged_before(stretches, moment + 1) - charged_before(stretches, moment)
+  claim total_spent_by(stretches, moment + 1) - total_spent_by(stretches, moment)
     == stretches.count(stretch => stretch.span.covers(moment))
 
   if stretches.size > 0 { charge_for_a_moment(stretches[..stretches.size - 1], moment) }
@@ -53,7 +54,7 @@ proof fn charge_for_a_moment(stretches: [Stretch], moment: Int) {
 
 proof fn charges_keep_pace(stretches: [Stretch], time: Int) {
   require are_apart(stretches), time >= 0
-  claim charged_before(stretches, time) <= time
+  claim total_spent_by(stretches, time) <= time
 
   if time > 0 {
     charges_keep_pace(stretches, time - 1)
