@@ -7,11 +7,23 @@ pub fn Game.has_run_out(self, team: Team) -> Bool {
     == (@charged(team, 1, @rules.ends) >= @rules.time
       or any end in @rules.ends + 1..=max_ends { @charged(team, end, end) >= @rules.extra_time })
 
+  @first_used_up(team) is not none
+}
+
+// The earliest period whose time the team has used up.
+fn Game.first_used_up(self, team: Team) -> Period? {
+  // The regular ends share one allowance, so the last of them stands for all of regular play, even
+  // before it's reached. Each extra end so far follows it.
   for end in @rules.ends..=max(@rules.ends, @end) {
-    if @time_left(team, end) <= 0 { return true }
+    invariant if end > @rules.ends { @charged(team, 1, @rules.ends) < @rules.time }
+    invariant every earlier in @rules.ends + 1..end {
+      @charged(team, earlier, earlier) < @rules.extra_time
+    }
+
+    if @time_left(team, end) <= 0 { return @rules.period_of(end) }
   }
 
-  false
+  none
 }
 
 // If both teams are out, returns the one that used up an allowance at the earlier game time.
@@ -42,33 +54,23 @@ fn Game.ran_out_at(self, team: Team) -> Millis? {
     any stretch in @stretches { stretch.team == team and stretch.span.covers(out - 1) }
   }
 
-  for end in @rules.ends..=max(@rules.ends, @end) {
-    invariant if end > @rules.ends { @charged(team, 1, @rules.ends) < @rules.time }
-    invariant every earlier in @rules.ends + 1..end {
-      @charged(team, earlier, earlier) < @rules.extra_time
-    }
+  period = try @first_used_up(team)
+  out = @used_up_at(team, period)
 
-    if @time_left(team, end) <= 0 {
-      out = @used_up_at(team, @rules.period_of(end))
-
-      // Until then, later ends had been charged nothing, and earlier ones too little.
-      prove every stretch in @stretches {
-        if stretch.end > end { stretch.span.start >= out }
-      }
-
-      prove every time: Int, later: Int {
-        if time < out and later > end { charged_by(@stretches, team, later, later, time) == 0 }
-      }
-
-      prove every time: Int, first: Int, last: Int {
-        charged_by(@stretches, team, first, last, time) <= @charged(team, first, last)
-      }
-
-      return out
-    }
+  // Until then, later ends had been charged nothing, and earlier ones too little.
+  prove every stretch in @stretches {
+    if stretch.end > period.last { stretch.span.start >= out }
   }
 
-  none
+  prove every time: Int, later: Int {
+    if time < out and later > period.last { charged_by(@stretches, team, later, later, time) == 0 }
+  }
+
+  prove every time: Int, first: Int, last: Int {
+    charged_by(@stretches, team, first, last, time) <= @charged(team, first, last)
+  }
+
+  out
 }
 
 // Inserts and retimes leave the stretches in no order, so this searches the game time by halves.
