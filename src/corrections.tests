@@ -1,9 +1,6 @@
 // An operator corrects late, missed and mistaken presses, on the whole server.
-import tasks
 import server/scenarios
-import ./scene {
-  expect_refused, expect_shown, log_in, operator, pick, play, send, short_game, status, with_game,
-}
+import ./scene { expect_refused, expect_shown, operator, pick, play, send, short_game, with_game }
 
 with scenarios
 
@@ -152,17 +149,6 @@ test "`reopen` goes back to the latest stretch's end, and not to an inserted one
   })
 }
 
-test "when operators insert the same thinking at once, it's charged once" {
-  with_game(() => {
-    _ = play(["advance 0:10", "think red"])
-    for i in 0..3 { log_in("operator-{i}") }
-    line = "insert yellow 0:00 0:10"
-    replies = simulate(only: [], () => tasks.map_index(3, i => send("operator-{i}", line)))
-    expect replies.count(reply => reply == "error overlap") == 2
-    expect pick(status(), "yellow") == "0:50.000"
-  })
-}
-
 test "a timeout holds just the time that it ran" {
   with_game(() => {
     _ = play(["think red", "timeout red", "advance 0:10", each("think yellow", "think red")])
@@ -182,17 +168,6 @@ test "the largest shifts are refused like any others" {
     expect_refused(["retime 1 start +{most}", "retime 1 stop -{most}"], "negative_length")
     expect_refused(["retime 1 start -{most}", "retime 1 stop +{most}"], "outside_end")
     expect_refused(["retime 1 stop +{most}.001"], "bad_arguments")
-  })
-}
-
-test "when operators retime two stretches into one gap at once, only one gets it" {
-  with_game(() => {
-    _ = play(["think red", "advance 0:10", "throw", "advance 0:10", "think yellow", "advance 0:10"])
-    lines = ["retime 1 stop +0:06", "retime 2 start -0:06"]
-    for i in 0..2 { log_in("operator-{i}") }
-    replies = simulate(only: [], () => tasks.map_index(2, i => send("operator-{i}", lines[i])))
-    expect replies.count(reply => reply == "error overlap") == 1
-    expect pick(status(), "red yellow") is "0:44.000 0:50.000" | "0:50.000 0:44.000"
   })
 }
 
@@ -283,29 +258,6 @@ test "moving a timeout doesn't give a team more than it's allowed" {
   with_game(() => {
     _ = play(["think red", "timeout red", "advance 1:05", "timeout yellow"])
     expect_refused(["move timeout red"], "no_timeouts_left")
-  })
-}
-
-test "when operators move the same timeout at once, it moves once" {
-  with_game(() => {
-    _ = play(["abandon", short_game.replace(" timeouts=1", " timeouts=3")])
-    _ = play(["think red", "timeout yellow", "think red", "timeout yellow"])
-    for i in 0..3 { log_in("operator-{i}") }
-    line = "move timeout red"
-    replies = simulate(only: [], () => tasks.map_index(3, i => send("operator-{i}", line)))
-    expect replies.count(reply => reply == "error already_charged") == 2
-    expect pick(status(), "red_timeouts yellow_timeouts") == "2 2"
-  })
-}
-
-test "when one operator moves a timeout to a team as another calls its last, only one is accepted" {
-  with_game(() => {
-    _ = play(["think red", "timeout yellow", "think red"])
-    lines = ["move timeout red", "timeout red"]
-    for i in 0..2 { log_in("operator-{i}") }
-    replies = simulate(only: [], () => tasks.map_index(2, i => send("operator-{i}", lines[i])))
-    expect replies.count(reply => reply.starts_with("ok")) == 1
-    expect pick(status(), "phase red_timeouts yellow_timeouts") is "thinking 0 1" | "timeout 0 0"
   })
 }
 

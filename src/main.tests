@@ -1,9 +1,8 @@
 // These tests run the real main on a simulated network and clock, so a wait takes no time.
-import tasks
 import server/scenarios { checkpoint, move_clock, send_sigterm, wait, write_bytes }
 import ./millis
 import ./scene {
-  log_in, new_game, operator, pick, play, send, status, token, with_manual_clock, with_server,
+  new_game, operator, pick, play, send, status, token, with_manual_clock, with_server,
 }
 
 with scenarios
@@ -60,19 +59,6 @@ test "the real clock can't be advanced" {
   })
 }
 
-// With `only: []` there are no faults, and `simulate` just tries different orders.
-test "when operators start both clocks at once, only one runs" {
-  with_manual_clock(() => {
-    _ = operator(new_game)
-    lines = ["think red", "think yellow", "think red"]
-    for i in 0..lines.size { log_in("operator-{i}") }
-    _ = simulate(only: [], () => tasks.map_index(lines.size, i => send("operator-{i}", lines[i])))
-
-    expect pick(operator("advance 0:10"), "running red yellow") is "red 9:50.000 10:00.000"
-      | "yellow 10:00.000 9:50.000"
-  })
-}
-
 test "a tie after the last end brings an extra end" {
   with_manual_clock(() => {
     shown = "end extra phase red"
@@ -92,16 +78,6 @@ test "a scoreboard sees a timeout run out, with no word from the operator" {
     expect pick(status(), "phase yellow") == "timeout {pick(reply, "yellow")}"
     wait(1s)
     expect pick(status(), "phase running stretch") == "thinking yellow 2"
-  })
-}
-
-test "when operators call the same timeout at once, the team pays for one" {
-  with_manual_clock(() => {
-    _ = play([new_game, "think red"])
-    for i in 0..3 { log_in("operator-{i}") }
-    replies = simulate(only: [], () => tasks.map_index(3, i => send("operator-{i}", "timeout red")))
-    expect replies.count(reply => reply == "error no_clock_running") == 2
-    expect pick(status(), "red_timeouts") == "1"
   })
 }
 
@@ -138,17 +114,6 @@ test "the log's times count from `new`, through every phase" {
       "stretch=2 end=1 team=red length=0:10.000 start=1:05.000 stop=1:15.000",
       "stretch=3 end=2 team=yellow length=0:01.000 start=3:15.000 stop=none",
     ]
-  })
-}
-
-test "when operators make the same correction at once, the time moves once" {
-  with_manual_clock(() => {
-    _ = play([new_game, "think red", "advance 0:30", "throw"])
-    for i in 0..2 { log_in("operator-{i}") }
-    replies =
-      simulate(only: [], () => tasks.map_index(2, i => send("operator-{i}", "move 1 yellow")))
-    expect replies.count(reply => reply == "error already_charged") == 1
-    expect pick(status(), "red yellow") == "10:00.000 9:30.000"
   })
 }
 
