@@ -1,9 +1,10 @@
 // What a stranger can learn about the operators' tokens, and how fast they can guess.
 import fake_net
-import net
 import server/scenarios { Checkpoint, wait, write_bytes }
 import ./main
-import ./scene { log_in, new_game, operator, send, status, token, with_server }
+import ./scene {
+  log_in, new_game, operator, send, send_batch, settings_for, status, token, with_server,
+}
 
 with scenarios
 
@@ -12,15 +13,9 @@ const public_address = fake_net.nth_address(1)
 const private_address = fake_net.nth_address(2)
 const other_public_address = fake_net.nth_address(3)
 
-// Sends lines on a new connection from that address, and returns all that comes back.
 fn send_from(address: Str, lines: Str) -> Text {
   fake_net.at(address)
-  connection = net.connect("127.0.0.1", 8090)
-  connection.add(lines)
-  Net.shutdown(connection)
-  var replies = List<u8>()
-  while connection.next() is some(bytes) { replies.extend(bytes) }
-  replies.utf8_lossy()
+  send_batch(lines)
 }
 
 // The `clear` is answered only if the login leaves the connection open.
@@ -62,32 +57,28 @@ test "a login lasts for its own connection alone, and a failed one ends that too
 // All that a stranger is sent, on a server with these operators, one of whom has `own_token`.
 fn strangers_view(operators: Str, own_token: Str) -> Text {
   var seen = ""
-  scenarios.run(
-    main.main,
-    settings: ["OPERATORS={operators}", "--listen", "127.0.0.1:8090"],
-    () => {
-      lines: List<Text> = [
-        "status",
-        "log",
-        "clear",
-        "abandon",
-        "hello",
-        "login",
-        "login ann",
-        "login ann:{token}",
-        "login {token[1..]}",
-        "login {token[..token.size - 1]}",
-        "login {token}x",
-        "login {token.upper_ascii()}",
-        "login {token} again",
-        token,
-      ]
-      for step in ["login {own_token}", new_game] {
-        expect operator(step).starts_with("ok")
-        for line in lines { seen.add(send_from(public_address, "{line}\nstatus\n")) }
-      }
-    },
-  )
+  scenarios.run(main.main, settings: settings_for(operators).map(setting => setting[..]), () => {
+    lines: List<Text> = [
+      "status",
+      "log",
+      "clear",
+      "abandon",
+      "hello",
+      "login",
+      "login ann",
+      "login ann:{token}",
+      "login {token[1..]}",
+      "login {token[..token.size - 1]}",
+      "login {token}x",
+      "login {token.upper_ascii()}",
+      "login {token} again",
+      token,
+    ]
+    for step in ["login {own_token}", new_game] {
+      expect operator(step).starts_with("ok")
+      for line in lines { seen.add(send_from(public_address, "{line}\nstatus\n")) }
+    }
+  })
 
   seen
 }

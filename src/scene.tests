@@ -10,7 +10,15 @@ pub const token = "a-token-for-the-tests"
 pub const new_game =
   "new ends=2 time=10:00 extra_time=2:00 timeouts=2 extra_timeouts=1 timeout_length=1:00"
 
-const settings: List<Text> = ["OPERATORS=ann:{token}", "--listen", "127.0.0.1:8090"]
+const host = "127.0.0.1"
+const port_number = 8090
+
+// How to start a server with that value of OPERATORS, where `connect` will find it.
+pub fn settings_for(operators: Str) -> List<Text> {
+  ["OPERATORS={operators}", "--listen", "{host}:{port_number}"]
+}
+
+const settings = settings_for("ann:{token}")
 
 pub fn with_flags(flags: List<Text>, scenario: fn()) {
   scenarios.run(main.main, settings: (settings + flags).map(setting => setting[..]), () => {
@@ -74,7 +82,7 @@ pub fn pick(reply: Str, names: Str) -> Text {
 }
 
 // Opens a connection with no name, which closes when it's dropped.
-pub fn connect() -> net.Conn { net.connect("127.0.0.1", 8090) }
+pub fn connect() -> net.Conn { net.connect(host, port_number) }
 
 pub fn ask(connection: net.Conn, line: Str) -> Text {
   connection.add("{line}\n")
@@ -84,6 +92,16 @@ pub fn ask(connection: net.Conn, line: Str) -> Text {
 pub fn expect_last_reply(connection: net.Conn, line: Str, reply: Str) {
   expect ask(connection, line) == reply
   expect connection.next() is none
+}
+
+// Sends the lines all at once on a new connection, and returns all that comes back.
+pub fn send_batch(lines: Str) -> Text {
+  connection = connect()
+  connection.add(lines)
+  Net.shutdown(connection)
+  var replies = List<u8>()
+  while connection.next() is some(bytes) { replies.extend(bytes) }
+  replies.utf8_lossy()
 }
 
 pub const short_game =

@@ -4,7 +4,7 @@ import shlex
 import sim
 import server/scenarios { run_command, start }
 import ./main
-import ./scene { ask, connect }
+import ./scene { ask, connect, settings_for }
 
 with scenarios
 
@@ -69,7 +69,7 @@ test "the server starts exactly when every token is good, and then each of them 
 ) {
   tokens = List.filled_by(1 + Sim.below(3), i => any_token(i, form))
   names = List.filled_by(tokens.size, name_of)
-  var words: List<Text> = ["OPERATORS={spell(names, tokens, form)}", "--listen", "127.0.0.1:8090"]
+  var words = settings_for(spell(names, tokens, form))
   if has_manual_clock { words.push("--manual-clock") }
   scenarios.run(main.main, autostart: false, () => {
     if not tokens.all(token => is_good(token)) { return expect_refusal(words, bad_token) }
@@ -94,14 +94,14 @@ test "a token that's missing, padded, huge or swapped with its name gets the sam
     "\{\"{scene.token}\":\"ann\"",
   )
   scenarios.run(main.main, autostart: false, () => {
-    expect_refusal(["OPERATORS={operators}", "--listen", "127.0.0.1:8090"], bad_token)
+    expect_refusal(settings_for(operators), bad_token)
   })
 }
 
 test "the server doesn't start if a token is its own operator's name" {
   operators = spell([scene.token], [scene.token], each(Form.all))
   scenarios.run(main.main, autostart: false, () => {
-    expect_refusal(["OPERATORS={operators}", "--listen", "127.0.0.1:8090"], token_in_name)
+    expect_refusal(settings_for(operators), token_in_name)
   })
 }
 
@@ -111,7 +111,7 @@ test "the server doesn't start if any name contains any token" {
   names[each(0..2)] = "{each("", "x")}{tokens[each(0..2)]}{each("", "y")}"
   operators = spell(names, tokens, each(Form.all))
   scenarios.run(main.main, autostart: false, () => {
-    expect_refusal(["OPERATORS={operators}", "--listen", "127.0.0.1:8090"], token_in_name)
+    expect_refusal(settings_for(operators), token_in_name)
   })
 }
 
@@ -119,7 +119,7 @@ test "a name may be part of a token, or hold all of one but a byte" {
   name: Text = each("token", scene.token[1..], "x{scene.token[..scene.token.size - 1]}y")
   operators = spell([name], [scene.token], each(Form.all))
   scenarios.run(main.main, autostart: false, () => {
-    start(["OPERATORS={operators}", "--listen", "127.0.0.1:8090"])
+    start(settings_for(operators))
     expect ask(connect(), "login {scene.token}") == "ok"
   })
 }

@@ -1,10 +1,9 @@
 // How clients that haven't logged in share the server.
 import fake_net
-import net
 import sim
 import tasks
 import server/scenarios { checkpoint, send_sigterm, wait }
-import ./scene { token, with_server }
+import ./scene { send_batch, token, with_server }
 
 with scenarios
 
@@ -15,15 +14,11 @@ const exchanges: List<(Text, Text)> = [
   ("login", "error bad_arguments"),
 ]
 
-// Sends the lines all at once on a new connection, and returns how long it took to get every reply.
+// Sends the lines all at once, checks each reply, and returns how long it took to get them all.
 fn time_batch(batch: [(Text, Text)]) -> Duration {
   started = Clock.monotonic()
-  connection = net.connect("127.0.0.1", 8090)
-  connection.add(batch.map(((line, _)) => "{line}\n").join(""))
-  Net.shutdown(connection)
-  var replies = List<u8>()
-  while connection.next() is some(bytes) { replies.extend(bytes) }
-  expect replies.utf8_lossy().lines() == batch.map(((_, reply)) => reply[..])
+  replies = send_batch(batch.map(((line, _)) => "{line}\n").join(""))
+  expect replies.lines() == batch.map(((_, reply)) => reply[..])
   Clock.monotonic() - started
 }
 
