@@ -1,6 +1,6 @@
 // Who gets a connection, and who keeps it.
 import server/scenarios { close, wait, write_bytes }
-import ./scene { log_in, new_game, operator, send, status, with_places, with_server }
+import ./scene { log_in, operator, send, status, ten_minute_game, with_places, with_server }
 
 with scenarios
 
@@ -40,7 +40,7 @@ test "a scoreboard that keeps asking stays connected" {
 
 test "a line that's never finished isn't run, and closes the connection after half a minute" {
   with_server(() => {
-    before = operator(new_game)
+    before = operator(ten_minute_game)
     _ = write_bytes("operator", "clear", 10ms)
     if each(true, false) {
       close("operator")
@@ -75,7 +75,7 @@ test "on a full server, a scoreboard that's silent for five seconds gives way to
     expect not is_closed("scoreboard")  // Nobody needs its place yet.
     log_in("relief operator")
     expect is_closed("scoreboard")
-    expect operator(new_game).starts_with("ok")
+    expect operator(ten_minute_game).starts_with("ok")
   })
 }
 
@@ -108,7 +108,7 @@ test "on a full server, silent operators keep their places" {
     log_in("relief operator")
     wait(each(10s, 15m), jumps: 10)
     expect_no_place()
-    expect operator(new_game).starts_with("ok")
+    expect operator(ten_minute_game).starts_with("ok")
     expect send("relief operator", "clear") == "ok"
   })
 }

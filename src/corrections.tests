@@ -1,6 +1,8 @@
 // An operator corrects late, missed and mistaken presses, on the whole server.
 import server/scenarios
-import ./scene { expect_refused, expect_shown, operator, pick, play, send, short_game, with_game }
+import ./scene {
+  expect_refused, expect_shown, one_minute_game, operator, pick, play, send, with_one_minute_game,
+}
 
 with scenarios
 
@@ -9,7 +11,7 @@ fn last_log_line() -> Text {
 }
 
 test "a turn that a timeout split takes two moves" {
-  with_game(() => {
+  with_one_minute_game(() => {
     _ = play(["think red", "advance 0:40", "timeout red", "advance 1:30"])
     expect_shown(["throw"], "stretch=2 red=-0:10.000 out=red")
     expect_shown(["move 1 yellow"], "red=0:30.000 yellow=0:20.000 out=none")
@@ -18,7 +20,7 @@ test "a turn that a timeout split takes two moves" {
 }
 
 test "if a timeout finishes before a stretch is moved back, the next stretch needs moving too" {
-  with_game(() => {
+  with_one_minute_game(() => {
     _ = play(["think red", "advance 0:10", "timeout red", "advance 0:59"])
     _ = play(["move 1 yellow", "advance 0:02"])
     expect_shown(["move 1 red"], "running=yellow stretch=2 red=0:50.000 yellow=0:59.000")
@@ -27,7 +29,7 @@ test "if a timeout finishes before a stretch is moved back, the next stretch nee
 }
 
 test "a late throw" {
-  with_game(() => {
+  with_one_minute_game(() => {
     expect_shown(["think red", "advance 1:10", "throw"], "red=-0:10.000 out=red")
     expect_shown(["retime 1 stop -0:10"], "red=0:00.000 out=red")
     expect_shown(["retime 1 stop -0:15"], "phase=stone red=0:15.000 yellow=1:00.000 out=none")
@@ -39,7 +41,7 @@ test "a late throw" {
 }
 
 test "a late think" {
-  with_game(() => {
+  with_one_minute_game(() => {
     _ = play(["think red", "advance 0:20", "throw", "advance 0:40", "think yellow", "advance 0:05"])
     expect_shown(["retime 2 start -0:15"], "running=yellow yellow=0:40.000")
     expect_refused(["retime 2 stop -0:01"], "still_running")
@@ -52,7 +54,7 @@ test "a late think" {
 }
 
 test "a missed throw, so that red's clock ran through yellow's turn" {
-  with_game(() => {
+  with_one_minute_game(() => {
     _ = play(["think red", "advance 1:15", "throw", "advance 0:25", "think red", "advance 0:05"])
     expect_shown(["retime 1 stop -0:55"], "red=0:35.000 out=none")
     _ = play(["insert yellow 0:45 1:15"])
@@ -67,7 +69,7 @@ test "a missed throw, so that red's clock ran through yellow's turn" {
 }
 
 test "corrections during a timeout" {
-  with_game(() => {
+  with_one_minute_game(() => {
     _ = play(["think red", "advance 0:20", "timeout red", "advance 0:10"])
     expect_refused(["retime 1 stop +0:01", "insert yellow 0:25 0:30"], "overlap")
     expect_shown(
@@ -80,7 +82,7 @@ test "corrections during a timeout" {
 }
 
 test "the edges of an end" {
-  with_game(() => {
+  with_one_minute_game(() => {
     _ = play(["think red", "advance 0:10", "throw", "advance 0:20", "end", "advance 0:30"])
     expect_refused(["retime 1 stop +0:20.001", "insert yellow 0:40 0:50"], "outside_end")
     _ = play(["reopen"])
@@ -91,7 +93,7 @@ test "the edges of an end" {
 }
 
 test "an insert can't lie across two ends" {
-  with_game(() => {
+  with_one_minute_game(() => {
     _ = play(["think red", "throw", "advance 0:20", "end", "advance 0:20", "think yellow"])
     expect_refused(["insert red 0:10 0:30"], "outside_end")
     expect_shown(
@@ -103,7 +105,7 @@ test "an insert can't lie across two ends" {
 }
 
 test "`reopen` takes in the wait before a tie" {
-  with_game(() => {
+  with_one_minute_game(() => {
     _ = play(["think red", "end", "think yellow", "advance 0:10", "end"])
     _ = play(["advance 0:20", "tie", "advance 0:10"])
     expect_refused(["insert red 0:15 0:35"], "outside_end")
@@ -116,7 +118,7 @@ test "`reopen` takes in the wait before a tie" {
 }
 
 test "corrections during an extra end" {
-  with_game(() => {
+  with_one_minute_game(() => {
     _ = play(["think red", "advance 0:10", "end", "think yellow", "advance 1:05", "throw"])
     _ = play(["advance 0:25", "end", "advance 1:00", "tie", "advance 0:10", "think red"])
     clocks = "red=0:26.000 yellow=0:30.000"
@@ -130,7 +132,7 @@ test "corrections during an extra end" {
 }
 
 test "a clock that should never have run, and refusals" {
-  with_game(() => {
+  with_one_minute_game(() => {
     _ = play(["think red", "advance 0:10", "throw"])
     expect_shown(["retime 1 stop -0:10"], "stretch=1 red=1:00.000")
     expect_shown(["advance 0:05", "insert yellow 0:00 0:15"], "yellow=0:45.000")
@@ -143,14 +145,14 @@ test "a clock that should never have run, and refusals" {
 }
 
 test "`reopen` goes back to the latest stretch's end, and not to an inserted one's" {
-  with_game(() => {
+  with_one_minute_game(() => {
     _ = play(["advance 0:10", "think red", "end", "think yellow", "end", "insert red 0:00 0:10"])
     expect_shown(["reopen"], "end=2 phase=stone stretch=2")
   })
 }
 
 test "a timeout holds just the time that it ran" {
-  with_game(() => {
+  with_one_minute_game(() => {
     _ = play(["think red", "timeout red", "advance 0:10", each("think yellow", "think red")])
     _ = play(["advance 0:05"])
     expect_refused(["retime 1 stop +0:00.001", "retime 2 start -0:00.001"], "overlap")
@@ -162,7 +164,7 @@ test "a timeout holds just the time that it ran" {
 }
 
 test "the largest shifts are refused like any others" {
-  with_game(() => {
+  with_one_minute_game(() => {
     _ = play(["think red", "advance 0:10", "throw"])
     most = "16666666666:40"
     expect_refused(["retime 1 start +{most}", "retime 1 stop -{most}"], "negative_length")
@@ -174,7 +176,7 @@ test "the largest shifts are refused like any others" {
 // ## Moving a timeout
 
 test "a timeout for the wrong team, noticed at once" {
-  with_game(() => {
+  with_one_minute_game(() => {
     _ = play(["think red", "advance 0:20", "timeout yellow", "advance 0:10"])
     expect operator("move timeout red")
       == "ok end=1 extra=0 phase=timeout running=none stretch=1 red=0:40.000 yellow=1:00.000"
@@ -184,7 +186,7 @@ test "a timeout for the wrong team, noticed at once" {
 }
 
 test "a timeout for the wrong team, noticed an end later" {
-  with_game(() => {
+  with_one_minute_game(() => {
     _ = play(["think red", "advance 0:10", "timeout yellow", "advance 0:30", "throw", "end"])
     _ = play(["think yellow", "advance 0:05"])
     expect_refused(["timeout yellow"], "no_timeouts_left")
@@ -196,7 +198,7 @@ test "a timeout for the wrong team, noticed an end later" {
 }
 
 test "after a timeout that was moved, the same clock starts again" {
-  with_game(() => {
+  with_one_minute_game(() => {
     expect_shown(
       ["think yellow", "timeout yellow", "move timeout red", "advance 1:05"],
       "running=yellow stretch=2 red=1:00.000 yellow=0:55.000 red_timeouts=0 yellow_timeouts=1",
@@ -205,8 +207,8 @@ test "after a timeout that was moved, the same clock starts again" {
 }
 
 test "only the latest timeout moves" {
-  with_game(() => {
-    _ = play(["abandon", short_game.replace(" timeouts=1", " timeouts=3")])
+  with_one_minute_game(() => {
+    _ = play(["abandon", one_minute_game.replace(" timeouts=1", " timeouts=3")])
     _ = play(["think red", "timeout red", "advance 1:05", "timeout yellow"])
     expect_refused(["move timeout yellow"], "already_charged")
     expect_shown(["move timeout red"], "red_timeouts=1 yellow_timeouts=3")
@@ -215,7 +217,7 @@ test "only the latest timeout moves" {
 }
 
 test "a timeout is moved after the last end, and back" {
-  with_game(() => {
+  with_one_minute_game(() => {
     _ = play(["think red", "advance 0:10", "timeout red", "advance 0:05", "end"])
     at_the_finish = play(["think yellow", "advance 0:05", "end"])
     log = operator("log")
@@ -230,7 +232,7 @@ test "a timeout is moved after the last end, and back" {
 }
 
 test "a timeout is moved in an extra end" {
-  with_game(() => {
+  with_one_minute_game(() => {
     _ = play(["think red", "end", "think yellow", "end", "tie"])
     _ = play(["think red", "advance 0:04", "timeout yellow"])
     expect operator("move timeout red")
@@ -240,7 +242,7 @@ test "a timeout is moved in an extra end" {
 }
 
 test "refusals to move a timeout" {
-  with_game(() => {
+  with_one_minute_game(() => {
     _ = play(["think red"])
     expect_refused(["move timeout red"], "no_such_timeout")
     expect_refused(["move timeout", "move timeout blue", "move timeout 1 red"], "bad_arguments")
@@ -249,20 +251,20 @@ test "refusals to move a timeout" {
     expect_refused(["move timeout red"], "already_charged")
     _ = play(["abandon"])
     expect_refused(["move timeout yellow"], "no_game")
-    _ = play([short_game])
+    _ = play([one_minute_game])
     expect_refused(["move timeout yellow"], "no_such_timeout")
   })
 }
 
 test "moving a timeout doesn't give a team more than it's allowed" {
-  with_game(() => {
+  with_one_minute_game(() => {
     _ = play(["think red", "timeout red", "advance 1:05", "timeout yellow"])
     expect_refused(["move timeout red"], "no_timeouts_left")
   })
 }
 
 test "after a mistaken `end` that can't be reopened, leaving out the next gets back in step" {
-  with_game(() => {
+  with_one_minute_game(() => {
     _ = play(["think red", "advance 0:10", "end", "think yellow", "advance 0:05", "throw"])
     expect_refused(["reopen"], "nothing_to_reopen")
     expect_shown(["think red", "advance 0:10"], "end=2 extra=0 red=0:40.000 yellow=0:55.000")
@@ -271,7 +273,7 @@ test "after a mistaken `end` that can't be reopened, leaving out the next gets b
 }
 
 test "thinking during a timeout that nobody called can't be charged" {
-  with_game(() => {
+  with_one_minute_game(() => {
     expect_shown(["think red", "timeout red", "advance 0:40", "think red"], "red=1:00.000")
     expect_refused(
       ["retime 1 stop +0:40", "retime 2 start -0:40", "insert red 0:00 0:40"],
@@ -281,7 +283,7 @@ test "thinking during a timeout that nobody called can't be charged" {
 }
 
 test "a retime refunds the rest of a timeout that was cut short, and acts again if it's repeated" {
-  with_game(() => {
+  with_one_minute_game(() => {
     _ = play(["think red", "timeout red", "advance 0:05", "think red", "advance 2:00"])
     expect_shown(["retime 2 start +0:55"], "running=red red=-0:05.000")
     expect_shown(["retime 2 start +0:55"], "red=0:50.000")

@@ -3,7 +3,7 @@ import fake_net
 import server/scenarios { Checkpoint, wait, write_bytes }
 import ./main
 import ./scene {
-  log_in, new_game, operator, send, send_batch, settings_for, status, token, with_server,
+  log_in, operator, send, send_batch, settings_for, status, ten_minute_game, token, with_server,
 }
 
 with scenarios
@@ -23,7 +23,7 @@ fn guess(address: Str, word: Str) -> Text { send_from(address, "login {word}\ncl
 
 test "a public address that keeps guessing has to wait, and that locks no operator out" {
   with_server(() => {
-    before = operator(new_game)
+    before = operator(ten_minute_game)
     for _ in 0..30 { expect guess(public_address, "guess") == "error bad_token\n" }
     expect guess(public_address, "guess") == "error try_later\n"
     expect guess(other_public_address, "guess") == "error bad_token\n"
@@ -46,11 +46,11 @@ test "guesses aren't limited on a private network, or if they have 16 bytes" {
 test "a login lasts for its own connection alone, and a failed one ends that too" {
   with_server(() => {
     expect send("stranger", "login {token} again") == "error bad_arguments"
-    expect send("stranger", new_game) == "error not_operator"
+    expect send("stranger", ten_minute_game) == "error not_operator"
 
-    reply = write_bytes("operator", "login guess\n{new_game}\n", 1s)
+    reply = write_bytes("operator", "login guess\n{ten_minute_game}\n", 1s)
     expect reply.bytes() == "error bad_token\n" and reply.is_closed()
-    expect operator(new_game) == "error not_operator"
+    expect operator(ten_minute_game) == "error not_operator"
   })
 }
 
@@ -74,7 +74,7 @@ fn strangers_view(operators: Str, own_token: Str) -> Text {
       "login {token} again",
       token,
     ]
-    for step in ["login {own_token}", new_game] {
+    for step in ["login {own_token}", ten_minute_game] {
       expect operator(step).starts_with("ok")
       for line in lines { seen.add(send_from(public_address, "{line}\nstatus\n")) }
     }

@@ -2,7 +2,7 @@
 import server/scenarios { checkpoint, move_clock, send_sigterm, wait, write_bytes }
 import ./millis
 import ./scene {
-  new_game, operator, pick, play, send, status, token, with_manual_clock, with_server,
+  operator, pick, play, send, status, ten_minute_game, token, with_manual_clock, with_server,
 }
 
 with scenarios
@@ -10,13 +10,13 @@ with scenarios
 test "a scoreboard sees the game that the operator set up, until it's cleared" {
   with_server(() => {
     expect status() == "error no_game"
-    reply = operator(new_game)
+    reply = operator(ten_minute_game)
     expect reply
       == "ok end=1 extra=0 phase=waiting running=none stretch=0 red=10:00.000 yellow=10:00.000"
         + " timeout=0:00.000 red_timeouts=2 yellow_timeouts=2 out=none"
     expect status() == reply
 
-    expect operator(new_game) == "error game_exists"
+    expect operator(ten_minute_game) == "error game_exists"
     expect operator("clear") == "ok"
     expect status() == "error no_game"
   })
@@ -24,7 +24,7 @@ test "a scoreboard sees the game that the operator set up, until it's cleared" {
 
 test "a clock follows elapsed time, and not the machine's date" {
   with_server(() => {
-    _ = operator(new_game)
+    _ = operator(ten_minute_game)
     think_sent = Clock.monotonic()
     expect pick(operator("think red"), "phase running stretch") == "thinking red 1"
     think_answered = Clock.monotonic()
@@ -44,7 +44,7 @@ test "a clock follows elapsed time, and not the machine's date" {
 
 test "a manual clock moves only when it's advanced" {
   with_manual_clock(() => {
-    _ = play([new_game, "think red"])
+    _ = play([ten_minute_game, "think red"])
     wait(20s)
     expect pick(status(), "red") == "10:00.000"
     expect pick(operator("advance 1:02.5"), "red yellow") == "8:57.500 10:00.000"
@@ -54,7 +54,7 @@ test "a manual clock moves only when it's advanced" {
 
 test "the real clock can't be advanced" {
   with_server(() => {
-    _ = operator(new_game)
+    _ = operator(ten_minute_game)
     expect operator("advance 0:01") == "error real_clock"
   })
 }
@@ -62,7 +62,7 @@ test "the real clock can't be advanced" {
 test "a tie after the last end brings an extra end" {
   with_manual_clock(() => {
     shown = "end extra phase red"
-    _ = play([new_game, "think red", "advance 1:00"])
+    _ = play([ten_minute_game, "think red", "advance 1:00"])
     expect pick(play(["end", "advance 5:00"]), shown) == "2 0 waiting 9:00.000"
     expect pick(play(["reopen"]), shown) == "1 0 stone 9:00.000"
     expect pick(play(["end", "think red", "end"]), shown) == "2 0 over 9:00.000"
@@ -72,7 +72,7 @@ test "a tie after the last end brings an extra end" {
 
 test "a scoreboard sees a timeout run out, with no word from the operator" {
   with_server(() => {
-    reply = play([new_game, "think yellow", "timeout yellow"])
+    reply = play([ten_minute_game, "think yellow", "timeout yellow"])
     expect pick(reply, "phase running timeout yellow_timeouts") == "timeout none 1:00.000 1"
     wait(59s)
     expect pick(status(), "phase yellow") == "timeout {pick(reply, "yellow")}"
@@ -85,7 +85,7 @@ test "the status says who has run out" {
   with_manual_clock(() => {
     first = each("red", "yellow")
     second = if first == "red" { "yellow" } else { "red" }
-    expect pick(play([new_game, "think {first}", "advance 10:02"]), "{first} out")
+    expect pick(play([ten_minute_game, "think {first}", "advance 10:02"]), "{first} out")
       == "-0:02.000 {first}"
     expect pick(play(["think {second}", "advance 10:00"]), "out") == "both"
   })
@@ -93,7 +93,14 @@ test "the status says who has run out" {
 
 test "the operator finds a stretch in the log, and moves it" {
   with_manual_clock(() => {
-    _ = play([new_game, "think red", "advance 9:00", "throw", "think red", "advance 1:30.25"])
+    _ = play([
+      ten_minute_game,
+      "think red",
+      "advance 9:00",
+      "throw",
+      "think red",
+      "advance 1:30.25",
+    ])
     expect pick(play(["end"]), "red yellow out") == "-0:30.250 10:00.000 red"
     expect operator("log").lines() == [
       "ok stretches=2 now=10:30.250",
@@ -106,7 +113,14 @@ test "the operator finds a stretch in the log, and moves it" {
 
 test "the log's times count from `new`, through every phase" {
   with_manual_clock(() => {
-    _ = play([new_game, "advance 7:00", "abandon", new_game, "advance 0:05", "think red"])
+    _ = play([
+      ten_minute_game,
+      "advance 7:00",
+      "abandon",
+      ten_minute_game,
+      "advance 0:05",
+      "think red",
+    ])
     _ = play(["timeout red", "advance 1:10", "end", "advance 2:00", "think yellow", "advance 0:01"])
     expect operator("log").lines() == [
       "ok stretches=3 now=3:16.000",
@@ -119,10 +133,10 @@ test "the log's times count from `new`, through every phase" {
 
 test "a scoreboard can't change anything" {
   with_server(() => {
-    before = operator(new_game)
+    before = operator(ten_minute_game)
     others = "clear,advance 0:01,think red,throw,timeout red,end,tie,reopen,move 1 red,log"
       + ",retime 1 stop -0:01,insert red 0:00 0:01,move timeout red,abandon"
-    for line in "{new_game},{others}".split(',') {
+    for line in "{ten_minute_game},{others}".split(',') {
       expect send("scoreboard", line) == "error not_operator"
     }
 
@@ -132,7 +146,7 @@ test "a scoreboard can't change anything" {
 
 test "a wrong token closes the connection, and the lines after it aren't run" {
   with_server(() => {
-    reply = write_bytes("stranger", "login {token}x\n{new_game}\n", 1s)
+    reply = write_bytes("stranger", "login {token}x\n{ten_minute_game}\n", 1s)
     expect reply.bytes() == "error bad_token\n"
     expect reply.is_closed()
     expect status() == "error no_game"
@@ -143,7 +157,7 @@ test "an operator stays logged in through a typing mistake and a long break" {
   with_server(() => {
     expect operator("thnik red") == "error unknown_command"
     wait(15m, jumps: 10)
-    expect operator(new_game).starts_with("ok")
+    expect operator(ten_minute_game).starts_with("ok")
   })
 }
 

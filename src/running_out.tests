@@ -1,6 +1,6 @@
 // Who ran out first, as the log's first line tells it.
 import server/scenarios
-import ./scene { operator, play, status, with_game }
+import ./scene { operator, play, status, with_one_minute_game }
 
 with scenarios
 
@@ -11,7 +11,7 @@ fn heading_after(lines: [Str]) -> Text {
 }
 
 test "the log says who ran out first once both teams are out" {
-  with_game(() => {
+  with_one_minute_game(() => {
     expect heading_after(["think red", "advance 1:10", "think yellow"])
       == "ok stretches=2 now=1:10.000"
     expect heading_after(["advance 1:05"]) == "ok stretches=2 now=2:15.000 first_out=red"
@@ -20,7 +20,7 @@ test "the log says who ran out first once both teams are out" {
 }
 
 test "game time decides who ran out first, and not a stretch's number" {
-  with_game(() => {
+  with_one_minute_game(() => {
     _ = play(["advance 2:00", "think red", "advance 1:00", "throw"])
     expect heading_after(["insert yellow 0:30 1:30"])
       == "ok stretches=2 now=3:00.000 first_out=yellow"
@@ -31,7 +31,7 @@ test "game time decides who ran out first, and not a stretch's number" {
 }
 
 test "the teams may run out in different allowances" {
-  with_game(() => {
+  with_one_minute_game(() => {
     _ = play(["think red", "advance 0:59", "think yellow", "advance 0:10", "end"])
     _ = play(["think red", "end", "tie"])
     expect heading_after(["think yellow", "advance 0:30", "think red", "advance 0:30"])
@@ -41,7 +41,7 @@ test "the teams may run out in different allowances" {
 }
 
 test "the teams may run out in different extra ends" {
-  with_game(() => {
+  with_one_minute_game(() => {
     _ = play(["think red", "end", "think red", "end", "tie", "think yellow", "advance 0:30", "end"])
     expect heading_after(["tie", "think red", "advance 0:45", "end"])
       == "ok stretches=4 now=1:15.000 first_out=yellow"
@@ -51,7 +51,7 @@ test "the teams may run out in different extra ends" {
 }
 
 test "a team may run out first by a millisecond" {
-  with_game(() => {
+  with_one_minute_game(() => {
     (first, second) = each(("red", "yellow"), ("yellow", "red"))
     _ = play(["think {second}", "advance 0:59.999", "think {first}", "advance 1:00"])
     expect heading_after(["think {second}", "advance 0:00.001"])

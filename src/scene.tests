@@ -7,8 +7,12 @@ import ./talk
 
 pub const token = "a-token-for-the-tests"
 
-pub const new_game =
+// These lines set up games of two ends, and are named for each team's time in regular play.
+pub const ten_minute_game =
   "new ends=2 time=10:00 extra_time=2:00 timeouts=2 extra_timeouts=1 timeout_length=1:00"
+
+pub const one_minute_game =
+  "new ends=2 time=1:00 extra_time=0:30 timeouts=1 extra_timeouts=1 timeout_length=1:00"
 
 const host = "127.0.0.1"
 const port_number = 8090
@@ -30,6 +34,14 @@ pub fn with_flags(flags: List<Text>, scenario: fn()) {
 pub fn with_server(scenario: fn()) { with_flags([], scenario) }
 
 pub fn with_manual_clock(scenario: fn()) { with_flags(["--manual-clock"], scenario) }
+
+// The clock is manual. An earlier game has moved it, so its time isn't game time.
+pub fn with_one_minute_game(scenario: fn()) {
+  with_manual_clock(() => {
+    _ = play([one_minute_game, "advance 7:00", "abandon", one_minute_game])
+    scenario()
+  })
+}
 
 // The clock is manual, and the operator takes one of the places.
 pub fn with_places(places: Int, scenario: fn()) {
@@ -102,17 +114,6 @@ pub fn send_batch(lines: Str) -> Text {
   var replies = List<u8>()
   while connection.next() is some(bytes) { replies.extend(bytes) }
   replies.utf8_lossy()
-}
-
-pub const short_game =
-  "new ends=2 time=1:00 extra_time=0:30 timeouts=1 extra_timeouts=1 timeout_length=1:00"
-
-// An earlier game has moved the server's clock, so its time isn't game time.
-pub fn with_game(scenario: fn()) {
-  with_manual_clock(() => {
-    _ = play([short_game, "advance 7:00", "abandon", short_game])
-    scenario()
-  })
 }
 
 // Sends lines that all have to succeed, and checks these fields of the last reply.
