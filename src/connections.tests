@@ -121,3 +121,19 @@ test "a line may have 1,024 bytes, end in CR LF, or arrive in pieces" {
     expect send("scoreboard", "tus") == "error no_game"
   })
 }
+
+test "a line that's too long closes the connection" {
+  with_server(() => {
+    reply = write_bytes("stranger", "status{" ".repeat(1_019)}\n", 1s)
+    expect reply.bytes() == "error line_too_long\n"
+    expect reply.is_closed()
+  })
+}
+
+test "a stranger's line that isn't a command closes the connection, and no more are run" {
+  with_server(() => {
+    reply = write_bytes("stranger", "hello\nstatus\n", 1s)
+    expect reply.bytes() == "error unknown_command\n"
+    expect reply.is_closed()
+  })
+}

@@ -1,13 +1,34 @@
 // An operator corrects late, missed and mistaken presses, on the whole server.
 import server/scenarios
 import ./scene {
-  expect_refused, expect_shown, one_minute_game, operator, pick, play, send, with_one_minute_game,
+  expect_refused, expect_shown, one_minute_game, operator, pick, play, send, ten_minute_game,
+  with_manual_clock, with_one_minute_game,
 }
 
 with scenarios
 
 fn last_log_line() -> Text {
   operator("log").lines().last() else panic("the log is empty")
+}
+
+test "the operator finds a stretch in the log, and moves it" {
+  with_manual_clock(() => {
+    _ = play([
+      ten_minute_game,
+      "think red",
+      "advance 9:00",
+      "throw",
+      "think red",
+      "advance 1:30.25",
+    ])
+    expect pick(play(["end"]), "red yellow out") == "-0:30.250 10:00.000 red"
+    expect operator("log").lines() == [
+      "ok stretches=2 now=10:30.250",
+      "stretch=1 end=1 team=red length=9:00.000 start=0:00.000 stop=9:00.000",
+      "stretch=2 end=1 team=red length=1:30.250 start=9:00.000 stop=10:30.250",
+    ]
+    expect pick(play(["move 2 yellow"]), "red yellow out") == "1:00.000 8:29.750 none"
+  })
 }
 
 test "a turn that a timeout split takes two moves" {

@@ -1,4 +1,4 @@
-// What a stranger can learn about the operators' tokens, and how fast they can guess.
+// What a login allows, what a stranger can learn about the tokens, and how fast one can guess.
 import fake_net
 import server/scenarios { Checkpoint, wait, write_bytes }
 import ./main
@@ -20,6 +20,36 @@ fn send_from(address: Str, lines: Str) -> Text {
 
 // The `clear` is answered only if the login leaves the connection open.
 fn guess(address: Str, word: Str) -> Text { send_from(address, "login {word}\nclear\n") }
+
+test "a scoreboard can't change anything" {
+  with_server(() => {
+    before = operator(ten_minute_game)
+    others = "clear,advance 0:01,think red,throw,timeout red,end,tie,reopen,move 1 red,log"
+      + ",retime 1 stop -0:01,insert red 0:00 0:01,move timeout red,abandon"
+    for line in "{ten_minute_game},{others}".split(',') {
+      expect send("scoreboard", line) == "error not_operator"
+    }
+
+    expect status() == before
+  })
+}
+
+test "a wrong token closes the connection, and the lines after it aren't run" {
+  with_server(() => {
+    reply = write_bytes("stranger", "login {token}x\n{ten_minute_game}\n", 1s)
+    expect reply.bytes() == "error bad_token\n"
+    expect reply.is_closed()
+    expect status() == "error no_game"
+  })
+}
+
+test "an operator stays logged in through a typing mistake and a long break" {
+  with_server(() => {
+    expect operator("thnik red") == "error unknown_command"
+    wait(15m, jumps: 10)
+    expect operator(ten_minute_game).starts_with("ok")
+  })
+}
 
 test "a public address that keeps guessing has to wait, and that locks no operator out" {
   with_server(() => {

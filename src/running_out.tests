@@ -1,6 +1,8 @@
-// Who ran out first, as the log's first line tells it.
+// Who has run out, as the status tells it, and who did so first, as the log's first line does.
 import server/scenarios
-import ./scene { operator, play, status, with_one_minute_game }
+import ./scene {
+  operator, pick, play, status, ten_minute_game, with_manual_clock, with_one_minute_game,
+}
 
 with scenarios
 
@@ -8,6 +10,16 @@ with scenarios
 fn heading_after(lines: [Str]) -> Text {
   _ = play(lines)
   operator("log").cut('\n').0
+}
+
+test "the status says who has run out" {
+  with_manual_clock(() => {
+    first = each("red", "yellow")
+    second = if first == "red" { "yellow" } else { "red" }
+    expect pick(play([ten_minute_game, "think {first}", "advance 10:02"]), "{first} out")
+      == "-0:02.000 {first}"
+    expect pick(play(["think {second}", "advance 10:00"]), "out") == "both"
+  })
 }
 
 test "the log says who ran out first once both teams are out" {

@@ -1,4 +1,5 @@
-// Helpers for the tests that run the real main on a simulated network and clock.
+// Helpers for the tests that run the real main on a simulated network and clock, where a wait takes
+// no time.
 import net
 import server/listener
 import server/scenarios { write_bytes_until }
