@@ -11,6 +11,8 @@ fn last_log_line() -> Text {
   operator("log").lines().last() else panic("the log is empty")
 }
 
+// ## Moving a stretch
+
 test "the operator finds a stretch in the log, and moves it" {
   with_manual_clock(() => {
     _ = play([
@@ -48,6 +50,8 @@ test "if a timeout finishes before a stretch is moved back, the next stretch nee
     expect_shown(["move 2 red"], "running=red stretch=2 red=0:49.000 yellow=1:00.000")
   })
 }
+
+// ## Retiming and inserting
 
 test "a late throw" {
   with_one_minute_game(() => {
@@ -283,6 +287,8 @@ test "moving a timeout doesn't give a team more than it's allowed" {
     expect_refused(["move timeout red"], "no_timeouts_left")
   })
 }
+
+// ## Slips that can't be undone, and the ways round them
 
 test "after a mistaken `end` that can't be reopened, leaving out the next gets back in step" {
   with_one_minute_game(() => {
