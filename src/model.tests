@@ -5,7 +5,8 @@ import ./span { Span }
 import ./stretch { Team }
 import ./timekeeper { Few, Step, Timekeeper, any_step, extra_time, regular_time, timeout_length }
 
-fn follow(edit game: Game, step: Step) -> Bool {
+// Carries out the step, unless it's refused. Then it returns the word for the refusal.
+fn follow(edit game: Game, step: Step) -> Text? {
   {
     match step {
       :pass(ticks) => game.advance_to(game.now + ticks)
@@ -20,11 +21,11 @@ fn follow(edit game: Game, step: Step) -> Bool {
       :retime(number, edge, shift) => game.retime(number, edge, shift)
       :insert(team, start, stop) => game.insert(team, Span { start, stop })
     }
-  } catch _ {
-    return false
+  } catch refusal {
+    return refusal.name
   }
 
-  true
+  none
 }
 
 test "a game agrees with the timekeeper" (later_ends: Few, timeouts: Few, extra_timeouts: Few) {
@@ -36,9 +37,9 @@ test "a game agrees with the timekeeper" (later_ends: Few, timeouts: Few, extra_
   for _ in 0..450 {
     step = any_step(keeper.entries.size, keeper.tape.size)
     before = copy game
-    is_accepted = follow(edit game, step)
-    expect is_accepted == keeper.follow(step)
-    expect is_accepted or game == before
+    refusal = follow(edit game, step)
+    expect refusal == keeper.follow(step)
+    expect refusal is none or game == before
 
     expect game.stretches.map(stretch => (Int(stretch.span.start), Int(stretch.span.length())))
       == keeper.entries.map(entry => (entry.start, entry.ticks))

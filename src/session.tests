@@ -78,27 +78,6 @@ fn expected_log(keeper: Timekeeper) -> Text {
   lines
 }
 
-// Why the timekeeper refused a step.
-fn expected_refusal(keeper: Timekeeper, step: Step) -> Text {
-  match step {
-    :think(_) => if keeper.is_running { "already_thinking" } else { "game_over" }
-    :throw => "no_clock_running"
-    :timeout(_) => if keeper.is_running { "no_timeouts_left" } else { "no_clock_running" }
-    :end => "between_ends"
-    :tie => "ends_remain"
-    :reopen => "nothing_to_reopen"
-    :move(number, _) if 1 <= number <= keeper.entries.size => "already_charged"
-    :move(_, _) => "no_such_stretch"
-    :move_timeout(team) =>
-      keeper.move_timeout_refusal(team) else panic("a timeout's move is refused for a reason")
-    :retime(number, edge, shift) =>
-      keeper.retime_refusal(number, edge, shift) else panic("a retime is refused for a reason")
-    :insert(_, start, stop) =>
-      keeper.insert_refusal(start, stop) else panic("an insert is refused for a reason")
-    :pass(_) => panic("the timekeeper always lets time pass")
-  }
-}
-
 type Rink { has_manual_clock: Bool, keeper: Timekeeper? = none }
 
 // Follows an operator's line, and returns the reply that's due.
@@ -117,7 +96,7 @@ fn Rink.follow(edit self, line: Line) -> Text {
     :play(:pass(_)) if not @has_manual_clock => return "error real_clock"
     :play(step) => {
       edit keeper = @keeper else return "error no_game"
-      if not keeper.follow(step) { return "error {expected_refusal(keeper, step)}" }
+      if keeper.follow(step) is some(refusal) { return "error {refusal}" }
     }
   }
 

@@ -63,10 +63,6 @@ pub fn Timekeeper.new(ends: Int, timeouts: Int, extra_timeouts: Int) -> Timekeep
 
 pub fn Timekeeper.period(self) -> Int { @ends_allowed - @regular_ends }
 
-fn Timekeeper.deal_cards(edit self, card: Card) {
-  for team in Team.all { @cards[(@period(), team)] = card }
-}
-
 pub fn Timekeeper.card(self, period: Int, team: Team) -> edit Card { @cards[(period, team)] }
 
 // The number of the entry whose clock started last, or 0.
@@ -76,19 +72,144 @@ pub fn Timekeeper.latest(self) -> Int {
 
 pub fn Timekeeper.latest_team(self) -> Team { @entries[@latest() - 1].team }
 
-fn Timekeeper.stop(edit self) {
-  @is_running = false
-  @timeout_ticks = 0
-}
-
-fn Timekeeper.start(edit self, team: Team) {
-  @stop()
-  @entries.push(Entry { team, end: @ends_finished + 1, period: @period(), start: @tape.size })
-  @is_running = true
-  @is_in_play = true
-}
-
 pub fn Timekeeper.is_over(self) -> Bool { @ends_finished == @ends_allowed }
+
+// Plays the tape back on fresh clocks. If both teams reach zero, returns the one that did so first.
+pub fn Timekeeper.first_out(self) -> Team? {
+  var used = Map<(Int, Team), Int>(), out = List<Team>()
+  for mark in @tape {
+    :entry(number) = mark.use else continue
+    entry = @entries[number - 1]
+    used.increment((entry.period, entry.team))
+    allowance = if entry.period == 0 { regular_time } else { extra_time }
+    if used[(entry.period, entry.team)] == allowance { out.push_unique(entry.team) }
+  }
+
+  if out is [first, _] { first } else { none }
+}
+
+// ## Which steps are refused
+
+// The word that the server should refuse this step with, or none if it should accept it.
+fn Timekeeper.refusal(self, step: Step) -> Text? {
+  match step {
+    :think(_) if @is_over() => "game_over"
+    :think(team) if @is_running and @latest_team() == team => "already_thinking"
+    :throw if not @is_running and @timeout_ticks == 0 => "no_clock_running"
+    :timeout(_) if not @is_running => "no_clock_running"
+    :timeout(team) if @card(@period(), team).timeouts == 0 => "no_timeouts_left"
+    :end if not @is_in_play => "between_ends"
+    :tie if not @is_over() => "ends_remain"
+    :reopen if @is_in_play or @ends_finished == 0 => "nothing_to_reopen"
+    :pass(_) | :think(_) | :throw | :timeout(_) | :end | :tie | :reopen => none
+    :move(number, team) => @move_refusal(number, team)
+    :move_timeout(team) => @move_timeout_refusal(team)
+    :retime(number, edge, shift) => @retime_refusal(number, edge, shift)
+    :insert(_, start, stop) => @insert_refusal(start, stop)
+  }
+}
+
+fn Timekeeper.move_refusal(self, number: Int, team: Team) -> Text? {
+  entry = @entries.get(number - 1) else return "no_such_stretch"
+  if entry.team == team { return "already_charged" }
+  none
+}
+
+fn Timekeeper.move_timeout_refusal(self, team: Team) -> Text? {
+  (period, payer) = @last_timeout else return "no_such_timeout"
+  if payer == team { return "already_charged" }
+  if @card(period, team).timeouts == 0 { return "no_timeouts_left" }
+  none
+}
+
+// An entry's first tick, and the one after its last, if an edge were moved.
+fn Entry.shifted(self, edge: Edge, shift: Int) -> (Int, Int) {
+  match edge {
+    :start => (@start + shift, @start + @ticks)
+    :stop => (@start, @start + @ticks + shift)
+  }
+}
+
+fn Timekeeper.retime_refusal(self, number: Int, edge: Edge, shift: Int) -> Text? {
+  entry = @entries.get(number - 1) else return "no_such_stretch"
+  if edge is :stop and @is_running and number == @latest() { return "still_running" }
+  (start, stop) = entry.shifted(edge, shift)
+  if stop < start { return "negative_length" }
+  if start < 0 or stop > @tape.size { return "outside_end" }
+  marks = @tape[start..stop]
+  if marks.any(mark => mark.end != entry.end) { return "outside_end" }
+  if marks.any(mark => mark.use != :nothing and mark.use != :entry(number)) { return "overlap" }
+  none
+}
+
+// No generated game is long enough to be full.
+fn Timekeeper.insert_refusal(self, start: Int, stop: Int) -> Text? {
+  if stop > @tape.size { return "outside_end" }
+  marks = @tape[start..stop]
+  played = @entries.filter(entry => not entry.is_inserted).map(entry => entry.end)
+  if not played.any(end => marks.all(mark => mark.end == end)) { return "outside_end" }
+  if marks.any(mark => mark.use != :nothing) { return "overlap" }
+  none
+}
+
+// ## What a step does
+
+// Carries out the step, unless it's refused. Then it returns the word for the refusal.
+pub fn Timekeeper.follow(edit self, step: Step) -> Text? {
+  if @refusal(step) is some(word) { return word }
+
+  match step {
+    :pass(ticks) => for _ in 0..ticks { @tick() }
+    :think(team) => @start(team)
+    :throw => @stop()
+    :timeout(team) => {
+      @card(@period(), team).timeouts -= 1
+      @last_timeout = (@period(), team)
+      @stop()
+      @timeout_ticks = timeout_length
+    }
+    :end => {
+      @stop()
+      @is_in_play = false
+      @ends_finished += 1
+      @last_finish = @tape.size
+    }
+    :tie => {
+      @ends_allowed += 1
+      @deal_cards(Card { time: extra_time, timeouts: @extra_timeouts })
+    }
+    :reopen => {
+      @ends_allowed = max(@regular_ends, @ends_finished)
+      for tick in @last_finish..@tape.size { @tape[tick].end = @ends_finished }
+      @ends_finished -= 1
+      @is_in_play = true
+    }
+    :move(number, team) => {
+      entry = @entries[number - 1]
+      @card(entry.period, entry.team).time += entry.ticks
+      @card(entry.period, team).time -= entry.ticks
+      @entries[number - 1].team = team
+    }
+    :move_timeout(team) => {
+      (period, payer) = @last_timeout else panic("a timeout has been called")
+      @card(period, payer).timeouts += 1
+      @card(period, team).timeouts -= 1
+      @last_timeout = (period, team)
+    }
+    :retime(number, edge, shift) => {
+      (start, stop) = @entries[number - 1].shifted(edge, shift)
+      @redraw(number, start, stop)
+    }
+    :insert(team, start, stop) => {
+      end = @tape[start].end else panic("an insert lies in an end")
+      period = max(end - @regular_ends, 0)
+      @entries.push(Entry { team, end, period, start, is_inserted: true })
+      @redraw(@entries.size, start, stop)
+    }
+  }
+
+  none
+}
 
 pub fn Timekeeper.tick(edit self) {
   end: Int? = if @is_over() { none } else { @ends_finished + 1 }
@@ -105,55 +226,20 @@ pub fn Timekeeper.tick(edit self) {
   }
 }
 
-// Plays the tape back on fresh clocks. If both teams reach zero, returns the one that did so first.
-pub fn Timekeeper.first_out(self) -> Team? {
-  var used = Map<(Int, Team), Int>(), out = List<Team>()
-  for mark in @tape {
-    :entry(number) = mark.use else continue
-    entry = @entries[number - 1]
-    used.increment((entry.period, entry.team))
-    allowance = if entry.period == 0 { regular_time } else { extra_time }
-    if used[(entry.period, entry.team)] == allowance { out.push_unique(entry.team) }
-  }
-
-  if out is [first, _] { first } else { none }
+fn Timekeeper.start(edit self, team: Team) {
+  @stop()
+  @entries.push(Entry { team, end: @ends_finished + 1, period: @period(), start: @tape.size })
+  @is_running = true
+  @is_in_play = true
 }
 
-pub fn Timekeeper.move_timeout_refusal(self, team: Team) -> Text? {
-  (period, payer) = @last_timeout else return "no_such_timeout"
-  if payer == team { return "already_charged" }
-  if @card(period, team).timeouts == 0 { return "no_timeouts_left" }
-  none
+fn Timekeeper.stop(edit self) {
+  @is_running = false
+  @timeout_ticks = 0
 }
 
-// An entry's first tick, and the one after its last, if an edge were moved.
-fn Entry.shifted(self, edge: Edge, shift: Int) -> (Int, Int) {
-  match edge {
-    :start => (@start + shift, @start + @ticks)
-    :stop => (@start, @start + @ticks + shift)
-  }
-}
-
-pub fn Timekeeper.retime_refusal(self, number: Int, edge: Edge, shift: Int) -> Text? {
-  entry = @entries.get(number - 1) else return "no_such_stretch"
-  if edge is :stop and @is_running and number == @latest() { return "still_running" }
-  (start, stop) = entry.shifted(edge, shift)
-  if stop < start { return "negative_length" }
-  if start < 0 or stop > @tape.size { return "outside_end" }
-  marks = @tape[start..stop]
-  if marks.any(mark => mark.end != entry.end) { return "outside_end" }
-  if marks.any(mark => mark.use != :nothing and mark.use != :entry(number)) { return "overlap" }
-  none
-}
-
-// No generated game is long enough to be full.
-pub fn Timekeeper.insert_refusal(self, start: Int, stop: Int) -> Text? {
-  if stop > @tape.size { return "outside_end" }
-  marks = @tape[start..stop]
-  played = @entries.filter(entry => not entry.is_inserted).map(entry => entry.end)
-  if not played.any(end => marks.all(mark => mark.end == end)) { return "outside_end" }
-  if marks.any(mark => mark.use != :nothing) { return "overlap" }
-  none
+fn Timekeeper.deal_cards(edit self, card: Card) {
+  for team in Team.all { @cards[(@period(), team)] = card }
 }
 
 // Rubs an entry's ticks off the tape and marks these, with a refund or a charge for each.
@@ -174,62 +260,7 @@ fn Timekeeper.redraw(edit self, number: Int, start: Int, stop: Int) {
   @entries[number - 1] = Entry { ..entry, start, ticks: stop - start }
 }
 
-// Returns false if the step is refused.
-pub fn Timekeeper.follow(edit self, step: Step) -> Bool {
-  is_over = @is_over()
-  match step {
-    :pass(ticks) => for _ in 0..ticks { @tick() }
-    :think(team) if not is_over and not (@is_running and @latest_team() == team) => @start(team)
-    :throw if @is_running or @timeout_ticks > 0 => @stop()
-    :timeout(team) if @is_running and @card(@period(), team).timeouts > 0 => {
-      @card(@period(), team).timeouts -= 1
-      @last_timeout = (@period(), team)
-      @stop()
-      @timeout_ticks = timeout_length
-    }
-    :end if @is_in_play => {
-      @stop()
-      @is_in_play = false
-      @ends_finished += 1
-      @last_finish = @tape.size
-    }
-    :tie if is_over => {
-      @ends_allowed += 1
-      @deal_cards(Card { time: extra_time, timeouts: @extra_timeouts })
-    }
-    :reopen if not @is_in_play and @ends_finished > 0 => {
-      @ends_allowed = max(@regular_ends, @ends_finished)
-      for tick in @last_finish..@tape.size { @tape[tick].end = @ends_finished }
-      @ends_finished -= 1
-      @is_in_play = true
-    }
-    :move(number, team) if @entries.get(number - 1) is some(found) and found.team != team => {
-      entry = @entries[number - 1]
-      @card(entry.period, entry.team).time += entry.ticks
-      @card(entry.period, team).time -= entry.ticks
-      @entries[number - 1].team = team
-    }
-    :move_timeout(team) if @move_timeout_refusal(team) is none => {
-      (period, payer) = @last_timeout else panic("a timeout has been called")
-      @card(period, payer).timeouts += 1
-      @card(period, team).timeouts -= 1
-      @last_timeout = (period, team)
-    }
-    :retime(number, edge, shift) if @retime_refusal(number, edge, shift) is none => {
-      (start, stop) = @entries[number - 1].shifted(edge, shift)
-      @redraw(number, start, stop)
-    }
-    :insert(team, start, stop) if @insert_refusal(start, stop) is none => {
-      end = @tape[start].end else panic("an insert lies in an end")
-      period = max(end - @regular_ends, 0)
-      @entries.push(Entry { team, end, period, start, is_inserted: true })
-      @redraw(@entries.size, start, stop)
-    }
-    else => return false
-  }
-
-  true
-}
+// ## Generated steps
 
 // Most are small, so that they land on an edge or just past it.
 fn any_length() -> Int { 1 + Sim.below([1, 4, 20][Sim.below(3)]) }
