@@ -43,14 +43,13 @@ test "a game agrees with the timekeeper" (later_ends: Few, timeouts: Few, extra_
 
     expect game.stretches.map(stretch => (Int(stretch.span.start), Int(stretch.span.length())))
       == keeper.entries.map(entry => (entry.start, entry.ticks))
-    expect game.end == min(keeper.ends_finished + 1, keeper.ends_allowed)
+    expect game.end == keeper.current_end()
+    expect game.running() == keeper.running()
     expect game.timeout_clock() == keeper.timeout_ticks
     expect game.first_out() == keeper.first_out()
     for team in Team.all {
-      expect (game.running() == team) == (keeper.is_running and keeper.latest_team() == team)
       expect game.timeouts_left(team) == keeper.card(keeper.period(), team).timeouts
-      expect game.has_run_out(team)
-        == keeper.cards.any((key, card) => key.1 == team and card.time <= 0)
+      expect game.has_run_out(team) == keeper.is_out(team)
     }
 
     for (period, team), card in keeper.cards {

@@ -48,15 +48,15 @@ fn Line.spelled(self) -> Text {
 fn expected_phase(keeper: Timekeeper) -> Str {
   if keeper.is_running { return "thinking" }
   if keeper.timeout_ticks > 0 { return "timeout" }
-  if keeper.is_in_play { return "stone" }
-  if keeper.ends_finished == keeper.ends_allowed { "over" } else { "waiting" }
+  if keeper.is_mid_end { return "stone" }
+  if keeper.is_over() { "over" } else { "waiting" }
 }
 
 fn expected_status(keeper: Timekeeper) -> Text {
   (red, yellow) = (keeper.card(keeper.period(), :red), keeper.card(keeper.period(), :yellow))
-  running = if keeper.is_running { keeper.latest_team().name } else { "none" }
-  out = Team.all.filter(team => keeper.cards.any((key, card) => key.1 == team and card.time <= 0))
-  "ok end={min(keeper.ends_finished + 1, keeper.ends_allowed)} extra={keeper.period()}"
+  running = keeper.running().map(team => team.name) else "none"
+  out = Team.all.filter(team => keeper.is_out(team))
+  "ok end={keeper.current_end()} extra={keeper.period()}"
     + " phase={expected_phase(keeper)} running={running} stretch={keeper.latest()}"
     + " red={clock_face(red.time)} yellow={clock_face(yellow.time)}"
     + " timeout={clock_face(keeper.timeout_ticks)}"
@@ -83,8 +83,7 @@ type Rink { has_manual_clock: Bool, keeper: Timekeeper? = none }
 // Follows an operator's line, and returns the reply that's due.
 fn Rink.follow(edit self, line: Line) -> Text {
   match line {
-    :clear if @keeper is some(keeper) and keeper.latest() > 0 and not keeper.is_over() =>
-      return "error game_in_play"
+    :clear if @keeper is some(keeper) and keeper.is_in_play() => return "error game_in_play"
     :clear | :abandon => {
       @keeper = none
       return "ok"

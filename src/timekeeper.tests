@@ -47,7 +47,7 @@ pub data Timekeeper {
   entries: List<Entry> = [],
   ends_finished: Int = 0,
   ends_allowed: Int,
-  is_in_play: Bool = false,
+  is_mid_end: Bool = false,  // A clock has run in this end, and it isn't finished.
   is_running: Bool = false,
   timeout_ticks: Int = 0,
   tape: List<Mark> = [],
@@ -61,6 +61,8 @@ pub fn Timekeeper.new(ends: Int, timeouts: Int, extra_timeouts: Int) -> Timekeep
   keeper
 }
 
+// ## What the timekeeper can tell
+
 pub fn Timekeeper.period(self) -> Int { @ends_allowed - @regular_ends }
 
 pub fn Timekeeper.card(self, period: Int, team: Team) -> edit Card { @cards[(period, team)] }
@@ -70,9 +72,23 @@ pub fn Timekeeper.latest(self) -> Int {
   @entries.find_last_where(entry => not entry.is_inserted).map(index => index + 1) else 0
 }
 
-pub fn Timekeeper.latest_team(self) -> Team { @entries[@latest() - 1].team }
+fn Timekeeper.latest_team(self) -> Team { @entries[@latest() - 1].team }
+
+pub fn Timekeeper.running(self) -> Team? {
+  if @is_running { @latest_team() } else { none }
+}
 
 pub fn Timekeeper.is_over(self) -> Bool { @ends_finished == @ends_allowed }
+
+// As for a Game, this is true between ends too.
+pub fn Timekeeper.is_in_play(self) -> Bool { @latest() > 0 and not @is_over() }
+
+// The end that's being played or is coming, or the last one if the game is over.
+pub fn Timekeeper.current_end(self) -> Int { min(@ends_finished + 1, @ends_allowed) }
+
+pub fn Timekeeper.is_out(self, team: Team) -> Bool {
+  @cards.any((key, card) => key.1 == team and card.time <= 0)
+}
 
 // Plays the tape back on fresh clocks. If both teams reach zero, returns the one that did so first.
 pub fn Timekeeper.first_out(self) -> Team? {
@@ -94,13 +110,13 @@ pub fn Timekeeper.first_out(self) -> Team? {
 fn Timekeeper.refusal(self, step: Step) -> Text? {
   match step {
     :think(_) if @is_over() => "game_over"
-    :think(team) if @is_running and @latest_team() == team => "already_thinking"
+    :think(team) if @running() == team => "already_thinking"
     :throw if not @is_running and @timeout_ticks == 0 => "no_clock_running"
     :timeout(_) if not @is_running => "no_clock_running"
     :timeout(team) if @card(@period(), team).timeouts == 0 => "no_timeouts_left"
-    :end if not @is_in_play => "between_ends"
+    :end if not @is_mid_end => "between_ends"
     :tie if not @is_over() => "ends_remain"
-    :reopen if @is_in_play or @ends_finished == 0 => "nothing_to_reopen"
+    :reopen if @is_mid_end or @ends_finished == 0 => "nothing_to_reopen"
     :pass(_) | :think(_) | :throw | :timeout(_) | :end | :tie | :reopen => none
     :move(number, team) => @move_refusal(number, team)
     :move_timeout(team) => @move_timeout_refusal(team)
@@ -170,7 +186,7 @@ pub fn Timekeeper.follow(edit self, step: Step) -> Text? {
     }
     :end => {
       @stop()
-      @is_in_play = false
+      @is_mid_end = false
       @ends_finished += 1
       @last_finish = @tape.size
     }
@@ -182,7 +198,7 @@ pub fn Timekeeper.follow(edit self, step: Step) -> Text? {
       @ends_allowed = max(@regular_ends, @ends_finished)
       for tick in @last_finish..@tape.size { @tape[tick].end = @ends_finished }
       @ends_finished -= 1
-      @is_in_play = true
+      @is_mid_end = true
     }
     :move(number, team) => {
       entry = @entries[number - 1]
@@ -212,7 +228,7 @@ pub fn Timekeeper.follow(edit self, step: Step) -> Text? {
 }
 
 pub fn Timekeeper.tick(edit self) {
-  end: Int? = if @is_over() { none } else { @ends_finished + 1 }
+  end: Int? = if @is_over() { none } else { @current_end() }
   if @is_running {
     @tape.push(Mark { end, use: :entry(@latest()) })
     @entries[@latest() - 1].ticks += 1
@@ -228,9 +244,9 @@ pub fn Timekeeper.tick(edit self) {
 
 fn Timekeeper.start(edit self, team: Team) {
   @stop()
-  @entries.push(Entry { team, end: @ends_finished + 1, period: @period(), start: @tape.size })
+  @entries.push(Entry { team, end: @current_end(), period: @period(), start: @tape.size })
   @is_running = true
-  @is_in_play = true
+  @is_mid_end = true
 }
 
 fn Timekeeper.stop(edit self) {
