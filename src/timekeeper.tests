@@ -1,6 +1,8 @@
 // The model that tests compare with: a timekeeper who has real countdown clocks, and moves them one
 // tick at a time, and marks on a tape what each tick went to. The timekeeper calls none of the
-// game's code.
+// game's code, and mustn't, or one slip would change both.
+//
+// generated_games.tests compares it with a Game, and session.tests with the whole server.
 import sim
 import ./stretch { Edge, Team }
 

@@ -1,4 +1,4 @@
-// Compares a Game with the timekeeper.
+// Plays generated steps on a Game, with no server, and compares it with the timekeeper after each.
 import ./allowances { Rules }
 import ./game { Game }
 import ./span { Span }
