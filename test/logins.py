@@ -72,5 +72,19 @@ def prompt_logins_among_any_crowd():
         prompt_logins(line, refusal, per_second=1_000, batch=batch, seconds=1, **machine)
 
 
+def turned_away_but_still_connected():
+    """Clients that are turned away and never hang up mustn't delay a login."""
+    with server(max_files=64):
+        clients = fill_with_scoreboards()
+        for _ in range(50):
+            started = time.monotonic()
+            clients.append(Client())
+            assert clients[-1].send("status") == "error server_full"
+            log_in().stream.close()
+            waited = time.monotonic() - started
+            assert waited < 1, f"a login waited {waited:.1f} s"
+
+
+turned_away_but_still_connected()
 prompt_logins("status", "server_full", per_second=600, batch=1, seconds=10, max_files=1_024)
 prompt_logins_among_any_crowd()

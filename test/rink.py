@@ -56,6 +56,16 @@ def log_in():
     return client
 
 
+def millis(text):
+    minutes, seconds = text.split(":")
+    return int(minutes) * 60_000 + int(seconds.replace(".", ""))
+
+
+def read_log(operator):
+    count = int(operator.ok("log")["stretches"])
+    return [dict(field.split("=") for field in operator.read_line().split()) for _ in range(count)]
+
+
 def fill_with_scoreboards():
     scoreboards = []
     while (client := Client()).send("status") != "error server_full":
