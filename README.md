@@ -1,24 +1,71 @@
 # Thinking time
 
-A TCP server that keeps two curling teams' thinking time. An operator says what's happening on the ice, and scoreboards read the clocks. If a stretch of thinking was charged to the wrong team, the operator moves it across, and if a press was late or missed, the operator records what really happened. Either way, the server decides afresh who has run out. The latest timeout can be moved to the other team too.
+In curling, each team has an allowance of time for deciding its shots. This TCP server keeps both teams' clocks. An *operator* at the rinkside sends it a line of text whenever a team starts thinking, a stone is thrown, a timeout is called or an *end* (a round of play) is over. *Scoreboards* connect to read the clocks.
+
+The server records each unbroken run of one team's clock, which is called a *stretch*. If a stretch was charged to the wrong team, the operator moves it across. If a press was late or missed, the operator records what really happened. Either way, the server decides afresh who has run out. The latest timeout can be moved to the other team too.
 
 ## Running it
+This bash script builds and starts the server, times a short end on the real clock while a scoreboard watches, and stops the server. Run it from the project's top folder.
 
-    stet build
-    export TOKEN=$(od -An -N16 -tx1 /dev/urandom | tr -d ' \n')
-    OPERATORS=ann:$TOKEN tmp/main --listen 127.0.0.1:7000 --manual-clock &
+```bash
+stet build
+TOKEN=$(od -An -N16 -tx1 /dev/urandom | tr -d ' \n')
 
+# Start the server, and wait for the line that says it's listening.
+exec 5< <(OPERATORS=ann:$TOKEN exec tmp/main --listen 127.0.0.1:7000)
+server=$!
+read -r <&5
+
+# Open a connection for the operator, and another for a scoreboard.
+exec 3<> /dev/tcp/127.0.0.1/7000 4<> /dev/tcp/127.0.0.1/7000
+operator() { echo "$1" >&3; read -r reply <&3; [[ $reply == ok* ]] || echo "$reply"; }
+scoreboard() { echo status >&4; read -r reply <&4; echo "$reply"; }
+
+operator "login $TOKEN"
+operator "new ends=8 time=30:00 extra_time=4:30 timeouts=1 extra_timeouts=1 timeout_length=1:00"
+operator "think red";    sleep 2; scoreboard  # Red's clock runs.
+operator "throw";        sleep 1; scoreboard  # Both rest while the stone moves.
+operator "think yellow"; sleep 3; scoreboard  # Yellow's clock runs.
+operator "throw"
+operator "end";          sleep 1; scoreboard  # Both rest until the next end begins.
+
+kill $server
+exec 3>&- 4>&- 5<&-
+```
+
+The scoreboard sees these lines, give or take a few milliseconds:
+
+    ok end=1 extra=0 phase=thinking running=red stretch=1 red=29:57.998 yellow=30:00.000 timeout=0:00.000 red_timeouts=1 yellow_timeouts=1 out=none
+    ok end=1 extra=0 phase=stone running=none stretch=1 red=29:57.998 yellow=30:00.000 timeout=0:00.000 red_timeouts=1 yellow_timeouts=1 out=none
+    ok end=1 extra=0 phase=thinking running=yellow stretch=2 red=29:57.998 yellow=29:56.998 timeout=0:00.000 red_timeouts=1 yellow_timeouts=1 out=none
+    ok end=2 extra=0 phase=waiting running=none stretch=2 red=29:57.998 yellow=29:56.998 timeout=0:00.000 red_timeouts=1 yellow_timeouts=1 out=none
+
+A real end has a `think` and a `throw` for each of its sixteen stones. After the last end, the operator sends `tie` if an extra end is due, since the server keeps no score, or else `clear` to make way for the next game.
+
+### Operators and their tokens
 OPERATORS lists `name:token` pairs, separated by commas, or is a JSON object like `{"token":"name"}`. Each token has to be one word of 16 to 1,018 bytes, which is the most that fits on a `login` line. No name may contain any of the tokens, since the server's log names each operator who logs in. If either rule is broken, the server says which and exits with code 2 before it listens. Make the tokens random, as above. Nothing is encrypted, so keep the server on the rink's own network.
 
-`--manual-clock` is for tests: time stands still until the operator sends `advance`. Leave it out for a real game. Here, in bash, red runs out because of a mistake, and is then cleared:
+### Trying it without waiting
+With `--manual-clock`, time stands still until the operator sends `advance`. It's for tests, so leave it out for a real game. In this script, red runs out because of a mistake, and is then cleared:
 
-    exec 3<> /dev/tcp/127.0.0.1/7000
-    say() { echo "$1" >&3; read -r reply <&3; echo "$reply"; }
-    say "login $TOKEN"
-    say "new ends=8 time=30:00 extra_time=4:30 timeouts=1 extra_timeouts=1 timeout_length=1:00"
-    say "think red"; say "advance 29:00"; say "throw"
-    say "think red"; say "advance 1:30"; say "throw"
-    say "move 2 yellow"
+```bash
+stet build
+TOKEN=$(od -An -N16 -tx1 /dev/urandom | tr -d ' \n')
+exec 5< <(OPERATORS=ann:$TOKEN exec tmp/main --listen 127.0.0.1:7001 --manual-clock)
+server=$!
+read -r <&5
+
+exec 3<> /dev/tcp/127.0.0.1/7001
+say() { echo "$1" >&3; read -r reply <&3; echo "$reply"; }
+say "login $TOKEN"
+say "new ends=8 time=30:00 extra_time=4:30 timeouts=1 extra_timeouts=1 timeout_length=1:00"
+say "think red"; say "advance 29:00"; say "throw"
+say "think red"; say "advance 1:30"; say "throw"
+say "move 2 yellow"
+
+kill $server
+exec 3>&- 5<&-
+```
 
 The last two replies are:
 
@@ -26,7 +73,7 @@ The last two replies are:
     ok end=1 extra=0 phase=stone running=none stretch=2 red=1:00.000 yellow=28:30.000 timeout=0:00.000 red_timeouts=1 yellow_timeouts=1 out=none
 
 ## The protocol
-A request is one line of lower-case words. A TEAM is `red` or `yellow`, and a TIME is minutes and seconds, such as `38:00` or `0:02.5`. A *stretch* is one unbroken run of one clock, and stretches are numbered from 1. *Game time* counts from `new`, through every phase, and the log's `now`, `start` and `stop` are game times. Anyone may send `status` and `login`, and the rest are for operators.
+A request is one line of lower-case words. A TEAM is `red` or `yellow`, and a TIME is minutes and seconds, such as `38:00` or `0:02.5`. Stretches are numbered from 1. *Game time* counts from `new`, through every phase, and the log's `now`, `start` and `stop` are game times. Anyone may send `status` and `login`, and the rest are for operators.
 
 | Request | What it does |
 |-|-|
@@ -65,6 +112,8 @@ With `out=both`, send `log` to see who forfeits. Its `first_out` is the team tha
 
 ## Mending a stretch for the wrong team
 Send `log` to find the stretch's number, and then `move N TEAM`. Moving the latest stretch also changes whose clock runs on, or starts again after the current timeout.
+
+The thinking after a timeout is a new stretch, so a turn that a timeout split takes two moves.
 
 Moving the stretch back undoes the move, **unless a timeout that interrupted it finished in between.** Then the wrong team's clock has started, in a new stretch, and that needs moving too. So if red's stretch 1 was moved to yellow during such a timeout:
 
