@@ -72,6 +72,20 @@ The last two replies are:
     ok end=1 extra=0 phase=stone running=none stretch=2 red=-0:30.000 yellow=30:00.000 timeout=0:00.000 red_timeouts=1 yellow_timeouts=1 out=red
     ok end=1 extra=0 phase=stone running=none stretch=2 red=1:00.000 yellow=28:30.000 timeout=0:00.000 red_timeouts=1 yellow_timeouts=1 out=none
 
+## What's proved, and what's only tested
+Stet's compiler proves these rules for every game and every order of commands:
+- The two clocks never run together, and no moment is charged twice, however the record is corrected.
+- Both clocks rest while a stone moves, during a timeout and between ends.
+- Moving a stretch takes exactly its time to the other team.
+- A correction to regular play leaves every extra end's allowances alone.
+- A team is out exactly when the record, as corrected, shows that it used up an allowance.
+- No team gets more timeouts, or longer ones, than the operator allowed.
+- Only a connection that has shown an operator's token can change the game, and a refused command changes nothing.
+
+The proofs are about the game as the server keeps it. The text of the status and the log is only tested, and so is reading the times and settings on a line. How the server copes with crowds, floods and the largest games is only tested too.
+
+`stet prove` checks the proofs, and `stet test --scripts` runs the tests. [The proofs in detail](#the-proofs-in-detail) and [The tests in detail](#the-tests-in-detail) give the full account.
+
 ## The protocol
 A request is one line of lower-case words. A TEAM is `red` or `yellow`, and a TIME is minutes and seconds, such as `38:00` or `0:02.5`. Stretches are numbered from 1. *Game time* counts from `new`, through every phase, and the log's `now`, `start` and `stop` are game times. Anyone may send `status` and `login`, and the rest are for operators.
 
@@ -186,26 +200,38 @@ At that limit, a new connection's first line has to be `login TOKEN`. Any other 
 - A timeout that was cut short can't be resumed, but `retime` can refund the thinking that was charged in its place. If a stray `think` started stretch 2 with 0:55 of a timeout left, wait until that time is up, and send `retime 2 start +0:55`.
 - A `retime` that's sent twice acts twice. If you aren't sure that one was carried out, read `log` before you send it again. The opposite shift takes back the second.
 
-## What's proved
-**The game** (src/game.stet, whose fields no other module can write):
-- When time passes, at most one team is charged, and it's charged exactly the time that it spent thinking. It makes no difference how often the clocks are brought up to date.
+## The proofs in detail
+### The record
+These claims are in src/game.stet and its parts in src/game/. No other code can write a game's fields.
 - However the record is corrected, no moment is charged twice, or charged in a timeout, and each stretch lies wholly in its end. Together the teams are never charged more than has passed.
-- Passing time charges nobody while a stone moves, in a timeout or between ends. Within a game, only passing time and a correction change what a team has been charged.
 - A stretch keeps its number and its end. It grows while its clock runs, and otherwise only a `retime` that names it changes its times. Only a `move` that names it changes its team. It becomes the latest stretch only when its clock starts.
+- The settings given to `new` never change, and only `end`, `tie` and `reopen` change which end the game is in.
+- Its own code never panics, as long as time doesn't go backward.
+
+### Play
+These are in src/game/passing_time.stet, src/game/play.stet and src/game/two_calls.stet, and on `Game` itself.
+- When time passes, at most one team is charged, and it's charged exactly the time that it spent thinking. It makes no difference how often the clocks are brought up to date.
+- Passing time charges nobody while a stone moves, in a timeout or between ends. Within a game, only passing time and a correction change what a team has been charged.
+- No team gets more timeouts, or longer ones, than the operator allowed. `timeout TEAM` spends one of that team's, and it stays spent unless `move timeout` charges it to the other team. A timeout can be cut short, but never lengthened or resumed.
+- Each extra end starts with all its time and timeouts.
+- `reopen` is accepted exactly when an end has been finished and no clock has started since. It goes back to that end, with the clocks at rest and nothing else changed.
+
+### Corrections
+These are in src/game/corrections.stet and src/game/two_calls.stet.
+- A correction to regular play leaves every extra end's time and timeouts alone, and one to an extra end changes only that end's.
 - `move N TEAM` is accepted for any stretch that's charged to the other team, and moves exactly its time, in the end where it was spent. Moving it back restores the game, if no time has passed in between. (If a timeout has finished in between, the stretch that followed it may need moving too.)
 - `retime` and `insert` get the first refusal in their table that applies, and are accepted if none does. The team's time changes by exactly the difference, and no other stretch changes, nor the phase, the current end or any timeout.
 - The opposite shift, as the next command after a `retime`, is accepted and leaves the game as if neither had been sent, however much time has passed between them.
 - `move timeout` gets the first refusal in its table that applies, and is accepted if none does. Only the latest timeout's team changes: nobody's thinking time does, nor any stretch, the phase, the current end or what's left of the timeout.
 - Moving a timeout back, as the next command, is accepted and leaves the game as if neither move had been sent, however much time has passed between them.
-- A correction to regular play leaves every extra end's time and timeouts alone, and one to an extra end changes only that end's. Each extra end starts with all its time and timeouts.
+
+### Running out
+These are in src/game/running_out.stet.
 - A team is out exactly when its stretches, as corrected, add up to an allowance or more.
 - A team is named as the first out exactly when both are out. By the record as corrected, it had used up an allowance before the other team had used up any.
-- No team gets more timeouts, or longer ones, than the operator allowed. `timeout TEAM` spends one of that team's, and it stays spent unless `move timeout` charges it to the other team. A timeout can be cut short, but never lengthened or resumed.
-- The settings given to `new` never change, and only `end`, `tie` and `reopen` change which end the game is in.
-- `reopen` is accepted exactly when an end has been finished and no clock has started since. It goes back to that end, with the clocks at rest and nothing else changed.
-- Its own code never panics, as long as time doesn't go backward.
 
-**From a line to the game** (src/protocol.stet, src/talk.stet, src/state.stet and src/main.stet):
+### From a line to the game
+These are in src/protocol.stet, src/talk.stet, src/state.stet and src/main.stet.
 - A line is only taken for the request, the team, the stretch and the edge that its words name.
 - A connection changes nothing, and isn't sent the log, until it has shown an operator's token. Nothing but a line on a connection reaches the state.
 - A connection that hasn't logged in has to wait for a turn between one line and the next. How often turns come, and how long such connections can delay an operator, is only tested.
@@ -213,23 +239,29 @@ At that limit, a new connection's first line has to be `login TOKEN`. Any other 
 - A command takes effect at the instant that the server reads its clock for it, with no other command in between. The time up to that instant is charged first. Only `advance` moves a manual clock.
 - Nothing else changes the game along with a command. A line makes at most one change, and a refused line makes none.
 
-**Scoreboards and tokens** (src/seats.stet, src/talk.stet, src/tokens.stet and src/main.stet):
+### Scoreboards and tokens
+These are in src/seats.stet, src/talk.stet, src/tokens.stet and src/main.stet.
 - Each scoreboard holds one *seat* for as long as it's served. A connection that has no seat and hasn't logged in can do nothing but log in, and is closed otherwise.
 - Seats always leave 16 of the server's places for others, or half if there are fewer than 32, and one is only refused at that limit. Neither an operator nor a login needs one. That the number of places is right, that seats are given back, and that an operator really gets a place, is only tested.
 - The server doesn't listen unless each token that it found in OPERATORS has 16 to 1,018 bytes, reads back whole from a `login` line, and is in none of the names that it found. That it finds the same names and tokens as the library that judges logins is only tested.
 
-**Where the proofs stop.** They cover the game as the server keeps it, and not the text of the status or the log. So the times, the counts, who is out, who was out first and the refusal that a reply shows are only tested, as is reading the times and settings on a line. Outside the game's own code, the proofs say nothing of a call that panics. They trust Stet's libraries to split the input into lines, to judge a token, and to commit changes whole and one at a time. That the real clock never goes back past a game's last command is checked on every call.
+### Where the proofs stop
+The proofs cover the game as the server keeps it, and not the text of the status or the log. So the times, the counts, who is out, who was out first and the refusal that a reply shows are only tested, as is reading the times and settings on a line. Outside the game's own code, the proofs say nothing of a call that panics. They trust Stet's libraries to split the input into lines, to judge a token, and to commit changes whole and one at a time. That the real clock never goes back past a game's last command is checked on every call.
 
-## What's only tested
+## The tests in detail
+These things are only tested. The .tests files use a simulated network and clock, and the scripts in test/ run the built program over real sockets.
+
 | What | Where |
 |-|-|
 | That a well-formed line is understood, and that its times, shifts and settings are read correctly | src/protocol.tests, src/millis.tests, src/session.tests |
-| What each reply says, including which refusal it names. Generated lines go to the whole server, on both kinds of clock, and each reply has to match a tick-by-tick model's, byte for byte | src/session.tests. src/model.tests compares that model with the game alone. src/corrections.tests has worked examples of `retime`, `insert` and `move timeout`, src/clearing.tests of `clear` and `abandon`, and src/running_out.tests of `first_out` |
-| That commands from several connections take effect one at a time | src/main.tests, src/corrections.tests, and test/run.py with 16 operators |
-| A full server, who gives way, silent clients, and unfinished or long lines | src/connections.tests, src/main.tests, test/run.py |
-| That scoreboards get exactly their share as they come, log in and go, and that an operator gets any place that's free, even from the same address | src/scoreboards.tests, src/crowd.tests with generated clients, and test/run.py under real limits on files and memory |
+| What each reply says, including which refusal it names. Generated lines go to the whole server, on both kinds of clock, and each reply has to match a tick-by-tick model's, byte for byte | src/session.tests. The model is src/timekeeper.tests, and src/generated_games.tests compares it with the game alone |
+| Worked examples of play, of each correction, of running out, and of `clear` and `abandon` | src/play.tests, src/corrections.tests, src/running_out.tests, src/clearing.tests, and src/game.tests with no server |
+| That setting the machine's date moves no clock, and that a shutdown doesn't wait for idle clients | src/main.tests |
+| That commands from several connections take effect one at a time | src/races.tests, and test/races.py with 16 operators |
+| A full server, who gives way, silent clients, and unfinished or long lines | src/connections.tests, test/places.py |
+| That scoreboards get exactly their share as they come, log in and go, and that an operator gets any place that's free, even from the same address | src/scoreboards.tests, src/crowd.tests with generated clients, and test/places.py under real limits on files and memory |
 | That a prompt login gets in while up to 1,000 clients a second are being turned away, and that each of those is told why | test/logins.py |
-| That the server starts exactly when every token is good and in no name, in each form of OPERATORS, that each then logs in, and that a refusal shows no name or token | src/startup.tests, test/run.py |
-| That a flood of lines from strangers doesn't hold up an operator's command for long, or use up the memory | src/turns.tests, and test/run.py with 3,000 connections |
+| That the server starts exactly when every token is good and in no name, in each form of OPERATORS, that each then logs in, and that a refusal shows no name or token | src/startup.tests, test/tokens.py |
+| That a flood of lines from strangers doesn't hold up an operator's command for long, or use up the memory | src/turns.tests, and test/floods.py with 3,000 connections |
 | The limit on wrong tokens, and that neither a stranger's replies nor the server's log gives a token away. How long a reply takes isn't compared | src/login.tests |
-| The largest game, the most timeouts and the longest log, on the built program | test/run.py |
+| The largest game, the most timeouts and the longest log, on the built program | test/largest_games.py |
