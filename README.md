@@ -189,16 +189,19 @@ At that limit, a new connection's first line has to be `login TOKEN`. Any other 
 
 **Floods.** An operator who logs in at once gets in while scoreboards are at their limit and others are being turned away, whether or not those hang up. That's tested with 1,000 a second, each of which sends its line as soon as it connects.
 
-**A heavier flood, hostile or not, can still delay an operator's login, or get it `error server_full`,** for as long as the flood lasts. So can a crowd that connects first and speaks later, since 16 such connections fill the places that are kept for operators. If very many clients are turned away together, some are reset with no reply. One stranger can also take all the scoreboards' places. An operator who is logged in is never put out, so log in early and stay connected.
+**A heavier flood, hostile or not, can still delay an operator's login, or get it `error server_full`,** for as long as the flood lasts. So can a crowd that connects first and speaks later, since 16 such connections fill the places that are kept for operators. If very many clients are turned away together, some are reset with no reply. One stranger can also take all the scoreboards' places, and no command frees them. An operator who is logged in never has to give up a place, so log in early and stay connected.
+
+**Huge games.** Scoreboards that all ask at once delay a `throw` that arrives just after them, and the thinking team pays for the delay. With 100 ends and about 5,000 stretches, it has been measured at 0.4 seconds for 688 scoreboards, 2.2 for 3,000 and 7.2 for 10,000. In a real game of 8 ends and about 150 stretches, it was 0.007, 0.03 and 0.12 seconds. If memory is short, the server may also drop a client that keeps asking and never reads its replies. That has been seen in a huge game with a limit of 16 MB, and the game was kept.
 
 **What can't be undone:**
-- The server holds one game, in memory, and a restart or `abandon` loses it. So does `clear` after the last end, even if a `tie` was due.
-- A timeout can't be taken back, and once another has been called, it can't be moved.
-- A mistaken `end` or `tie` can't be corrected once a clock has started. Nor can a late one be retimed, so thinking from before it can't be charged to the next end.
+- The server holds one game, in memory, and a restart or `abandon` loses it. So does `clear` after the last end, even if a `tie` was due. `new` can't set up unequal times or a later end, so there's no direct way to carry on a lost game.
+- A timeout can't be taken back, and once another has been called, it can't be moved. Nor can it be moved to a team that has none left, so the other team pays, whoever really called it.
+- A mistaken `end` or `tie` can't be corrected once a clock has started. Nor can a late one be retimed, so thinking from before it can't be charged to the next end. So a late `end` and `tie` can leave a team out that never ran out. A `retime` clears that, but gives the team that thinking for free.
 - After a mistaken `end` in regular play that can't be reopened, the server is one end ahead. Leave out the next `end`, and it's back in step.
 - Thinking during a timeout that nobody called can't be charged: `retime` and `insert` get `error overlap`. Send `think TEAM` as soon as you notice, which cuts the timeout short.
 - A timeout that was cut short can't be resumed, but `retime` can refund the thinking that was charged in its place. If a stray `think` started stretch 2 with 0:55 of a timeout left, wait until that time is up, and send `retime 2 start +0:55`.
 - A `retime` that's sent twice acts twice. If you aren't sure that one was carried out, read `log` before you send it again. The opposite shift takes back the second.
+- A `move timeout` that's sent again after the next timeout has been called can move that one too. Neither `status` nor `log` says whose the latest timeout is.
 
 ## The proofs in detail
 ### The record
