@@ -137,7 +137,12 @@ fn Game.is_mid_end(self) -> Bool { @phase is not (:waiting | :over) }
 pub fn Game.is_in_play(self) -> Bool { @latest > 0 and @phase is not :over }
 
 // How long it has been since `new`.
-pub fn Game.game_time(self) -> Millis { @now - @started }
+pub fn Game.game_time(self) -> Millis {
+  // Other claims call this too, so a slip here would otherwise change them along with the code.
+  claim @started + result == @now
+
+  @now - @started
+}
 
 // ## No moment is charged twice
 
